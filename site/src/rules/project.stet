@@ -1,0 +1,128 @@
+// What a project lead writes down: the tasks, and who needs whose results.
+import json { Json }
+import unicode
+
+// A larger grid can't be read on a screen.
+pub const max_tasks = 80
+
+pub table Strength | label: Str | weight: Int {
+  weak             | "Weak"     | 1
+  medium           | "Medium"   | 3
+  strong           | "Strong"   | 9
+}
+
+// What the client has said about replacing a link with an assumption.
+pub type Answer = open | agreed | refused
+
+// `wording` is what would be assumed in place of the real result.
+pub data Link { strength: Strength, answer: Answer = :open, wording: Text = "" }
+
+// A place in the grid, where `task` needs the results of `source`. Both are ids, so a cell means
+// the same whatever order the tasks are in.
+pub data Cell { task: Int, source: Int }
+
+pub data Task { key id: Int, name: Text }
+
+pub fn Task.label(self) -> Text {
+  name = unicode.trim(@name)
+  if name.is_empty() { "Unnamed task" } else { name }
+}
+
+pub type Project {
+  pub title: Text = "",
+  pub readonly tasks: List<Task> = [],
+  pub readonly links: Map<Cell, Link> = Map(),
+} where tasks.size <= max_tasks
+  // No two tasks have the same id.
+  claim every later in 0..@tasks.size {
+    every earlier in 0..later { @tasks[earlier].id != @tasks[later].id }
+  }
+  // Each link joins two different tasks of this project.
+  claim every cell, _ in @links { is_in_grid(@tasks, cell) }
+
+pub Project is Json
+
+fn is_in_grid(tasks: [Task], cell: Cell) -> Bool {
+  cell.task != cell.source
+    and tasks.any(task => task.id == cell.task)
+    and tasks.any(task => task.id == cell.source)
+}
+
+pub fn Project.new(title: Str = "") -> Project { Project { title } }
+
+pub fn Project.size(self) -> Size { @tasks.size }
+
+pub fn Project.index_of(self, id: Int) -> Size? { @tasks.find_where(task => task.id == id) }
+
+// The cell for two tasks, given their indexes in the list.
+pub fn Project.cell(self, task: Size, source: Size) -> Cell {
+  Cell { task: @tasks[task].id, source: @tasks[source].id }
+}
+
+// Returns false if the project is full.
+pub fn Project.add_task(edit self, name: Str) -> Bool {
+  claim result == (old @tasks.size < max_tasks)
+  claim if result {
+    @tasks[..@tasks.size - 1] == old @tasks and @tasks.last()?.name == name
+  }
+
+  claim if not result { identical(self, old self) }
+  claim @links == old @links
+
+  if @tasks.size == max_tasks { return false }
+  var id = 1
+  while @tasks.any(task => task.id == id) { id += 1 }
+  @tasks.push(Task { id, name })
+  true
+}
+
+pub fn Project.rename_task(edit self, id: Int, name: Str) {
+  claim @links == old @links
+
+  index = @index_of(id) else return
+  @tasks[index].name = name
+}
+
+pub fn Project.remove_task(edit self, id: Int) {
+  claim @tasks == (old @tasks).filter(task => task.id != id)
+  claim every cell: Cell {
+    @links.get(cell)
+      == if cell.task == id or cell.source == id { none } else { (old @links).get(cell) }
+  }
+
+  @links.retain((cell, _) => cell.task != id and cell.source != id)
+  @tasks.retain(task => task.id != id)
+}
+
+// Gives a cell this strength, or erases it if there's none. A link that stays keeps its wording and
+// its answer.
+pub fn Project.paint(edit self, cell: Cell, strength: Strength?) {
+  claim if is_in_grid(@tasks, cell) { @links.get(cell)?.strength == strength }
+  claim every other: Cell {
+    other == cell or @links.get(other) == (old @links).get(other)
+  }
+
+  claim @tasks == old @tasks
+
+  if not is_in_grid(@tasks, cell) { return }
+  match strength {
+    some(chosen) => @links.get_or_insert(cell, Link { strength: chosen }).strength = chosen
+    none => _ = @links.swap_remove(cell)
+  }
+}
+
+pub fn Project.set_answer(edit self, cell: Cell, answer: Answer) {
+  claim every other: Cell {
+    @links.get(other)?.strength == (old @links).get(other)?.strength
+  }
+
+  if edit @links.get(cell) is some(link) { link.answer = answer }
+}
+
+pub fn Project.set_wording(edit self, cell: Cell, wording: Str) {
+  claim every other: Cell {
+    @links.get(other)?.strength == (old @links).get(other)?.strength
+  }
+
+  if edit @links.get(cell) is some(link) { link.wording = wording }
+}
