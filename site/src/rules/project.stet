@@ -38,6 +38,7 @@ pub type Project {
     every earlier in 0..later { @tasks[earlier].id != @tasks[later].id }
   }
   // Each link joins two different tasks of this project.
+  // allow(slow-guard): the inner loop is over the tasks, whose number is limited.
   claim every cell, _ in @links { is_in_grid(@tasks, cell) }
 
 pub Project is Json

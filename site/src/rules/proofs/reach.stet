@@ -1,0 +1,62 @@
+// The lemmas that show that `closure` finds every chain of links, and nothing else.
+part of reach
+
+proof fn links_are_chains(needs: Relation) {
+  claim every a in 0..needs.size() {
+    every b in 0..needs.size() {
+      if a == b or needs.has(a, b) { reaches(needs, a, b) }
+    }
+  } by {
+    prove leads(needs, Chain { tasks: if a == b { [a] } else { [a, b] } }, a, b)
+  }
+}
+
+proof fn chains_join_at(needs: Relation, via: Size) {
+  claim every a in 0..needs.size() {
+    every b in 0..needs.size() {
+      if reaches(needs, a, via) and reaches(needs, via, b) { reaches(needs, a, b) }
+    }
+  } by {
+    chains_join(needs, a, via, b)
+  }
+}
+
+proof fn chains_join(needs: Relation, from: Size, via: Size, to: Size) {
+  require reaches(needs, from, via) and reaches(needs, via, to)
+  claim reaches(needs, from, to)
+
+  prove every first: Chain {
+    every second: Chain {
+      if leads(needs, first, from, via) and leads(needs, second, via, to) {
+        reaches(needs, from, to)
+      }
+    }
+  } by {
+    prove leads(needs, Chain { tasks: first.tasks + second.tasks[1..] }, from, to)
+  }
+}
+
+proof fn covers_every_chain(reach: Relation, needs: Relation) {
+  require has_every_link(reach, needs) and is_transitive(reach)
+  claim every a in 0..needs.size() {
+    every b in 0..needs.size() {
+      if reaches(needs, a, b) { reach.has(a, b) }
+    }
+  } by {
+    prove every chain: Chain {
+      if leads(needs, chain, a, b) { reach.has(a, b) }
+    } by {
+      covers_chain(reach, needs, chain, a, b)
+    }
+  }
+}
+
+proof fn covers_chain(reach: Relation, needs: Relation, chain: Chain, from: Size, to: Size) {
+  require has_every_link(reach, needs) and is_transitive(reach) and leads(needs, chain, from, to)
+  claim reach.has(from, to)
+  decreases chain.tasks.size
+
+  if chain.tasks.size > 1 {
+    covers_chain(reach, needs, Chain { tasks: chain.tasks[1..] }, chain.tasks[1], to)
+  }
+}
