@@ -1,0 +1,79 @@
+// Which tasks belong together, and how early each can start. `reach` is always a closure.
+import ./reach { Relation, is_transitive }
+
+pub fn are_mutual(reach: Relation, a: Size, b: Size) -> Bool { reach.has(a, b) and reach.has(b, a) }
+
+// Whether `task` depends on `source` with no way back, so that it can simply wait for it.
+pub fn waits_for(reach: Relation, task: Size, source: Size) -> Bool {
+  reach.has(task, source) and not reach.has(source, task)
+}
+
+// Gives each task the earliest stage that's after all that it waits for. The first stage is 1.
+pub fn stages(reach: Relation) -> List<Int> {
+  proved require is_transitive(reach)
+  spec size = reach.size()
+  claim result.size == size
+  claim every a in 0..size {
+    every b in 0..size {
+      if waits_for(reach, a, b) { result[a] > result[b] }
+    }
+  }
+
+  claim every a in 0..size {
+    every b in 0..size {
+      if are_mutual(reach, a, b) { result[a] == result[b] }
+    }
+  }
+
+  claim every a in 0..size {
+    result[a] >= 1
+      and (result[a] == 1
+        or any b in 0..size { waits_for(reach, a, b) and result[a] == result[b] + 1 })
+  }
+
+  // Waiting never goes round in a circle, so each round settles at least one more stage.
+  var stages = List.filled(reach.size(), 1)
+  loop {
+    next = List.filled_by(reach.size(), task => stage_after_sources(reach, stages, task))
+    if next == stages { return stages }
+    stages = next
+  }
+}
+
+fn stage_after_sources(reach: Relation, stages: [Int], task: Size) -> Int {
+  require stages.size == reach.size()
+  claim result >= 1
+  claim every b in 0..reach.size() {
+    if waits_for(reach, task, b) { result > stages[b] }
+  }
+
+  claim result == 1
+    or any b in 0..reach.size() { waits_for(reach, task, b) and result == stages[b] + 1 }
+
+  var stage = 1
+  for source in 0..reach.size() {
+    if waits_for(reach, task, source) { stage = max(stage, stages[source] + 1) }
+  }
+
+  stage
+}
+
+// Names each task's box by its leader, which is the member that comes first in the list.
+pub fn leaders(reach: Relation) -> List<Size> {
+  proved require is_transitive(reach) and every task in 0..reach.size() { reach.has(task, task) }
+  spec size = reach.size()
+  claim result.size == size
+  claim every a in 0..size {
+    every b in 0..size { (result[a] == result[b]) == are_mutual(reach, a, b) }
+  }
+
+  List.filled_by(reach.size(), task => leader(reach, task))
+}
+
+fn leader(reach: Relation, task: Size) -> Size {
+  for other in 0..task {
+    if are_mutual(reach, task, other) { return other }
+  }
+
+  task
+}
