@@ -1,0 +1,32 @@
+import random
+import ./project { Answer, Project, Strength }
+
+// Builds a project from a picture of its grid, with `w`, `m` or `s` where a row needs a column.
+// The tasks are called A, B, C and so on.
+pub fn sketch(rows: [Str]) -> Project {
+  var project = Project("Sketch")
+  for row in 0..rows.size { _ = project.add_task("{Char(u8(65 + row))}") }
+  for row, letters in rows {
+    for column, letter in letters.bytes {
+      project.paint(project.cell(row, column), Strength.all.first_where(it => it.name[0] == letter))
+    }
+  }
+
+  project
+}
+
+// A project in which about `percent` of the cells have a link, a few of them answered.
+pub fn tangle(size: Size, percent: Int, seed: u16) -> Project {
+  var rng = random.new(seed), project = Project("Tangle")
+  for task in 0..size { _ = project.add_task("Task {task + 1}") }
+  for task in 0..size {
+    for source in 0..size {
+      if rng.below(100) >= percent { continue }
+      cell = project.cell(task, source)
+      project.paint(cell, Strength.all[rng.below(3)])
+      if rng.below(5) == 0 { project.set_answer(cell, Answer.all[rng.below(3)]) }
+    }
+  }
+
+  project
+}

@@ -1,0 +1,110 @@
+// Untangles a project: its tasks in working order, their boxes and stages, and what to assume.
+import ./groups { Group, Standing, are_end_to_end, cut, line_up }
+import ./marks { Mark, is_faithful, is_order_of, marks }
+import ./project { Cell, Project }
+import ./ranks { ranks }
+import ./reach { Relation, closure, reaches }
+import ./stages { leaders, stages }
+
+pub data Plan { order: List<Size>, groups: List<Group>, marks: List<Mark>, assumptions: List<Mark> }
+
+// Which task needs which directly, by their indexes.
+pub fn needs_of(project: Project) -> Relation {
+  claim result.size() == project.size()
+  claim every a, task in project.tasks {
+    every b, source in project.tasks {
+      result.has(a, b) == project.links.has(Cell { task: task.id, source: source.id })
+    }
+  }
+
+  Relation.of(project.size(), (task, source) => project.links.has(project.cell(task, source)))
+}
+
+spec fn reach_each_other(project: Project, a: Size, b: Size) -> Bool {
+  reaches(needs_of(project), a, b) and reaches(needs_of(project), b, a)
+}
+
+pub fn untangle(project: Project) -> Plan {
+  // Reordering never changes which task depends on which.
+  claim is_order_of(project, result.order)
+  claim every mark in result.marks { is_faithful(project, result.order, mark) }
+  claim every cell, _ in project.links {
+    any mark in result.marks { mark.cell == cell }
+  }
+
+  // Tasks share a box exactly when each can reach the other through dependencies.
+  claim are_end_to_end(result.groups, project.size())
+  claim every a, first in result.order {
+    every b, second in result.order {
+      (any group in result.groups { group.holds(a) and group.holds(b) })
+        == reach_each_other(project, first, second)
+    }
+  }
+
+  // Every link that points backward appears in the list of assumptions, and nothing else does.
+  claim result.assumptions == result.marks.filter(mark => mark.row < mark.column)
+
+  // The client is never asked to assume something that could simply have been waited for.
+  claim every mark in result.assumptions {
+    reach_each_other(project, result.order[mark.row], result.order[mark.column])
+  }
+
+  // Nobody is told to start before what they need from outside their own box is finished.
+  claim every mark in result.marks {
+    every own in result.groups {
+      every other in result.groups {
+        if own.holds(mark.row) and other.holds(mark.column) {
+          own.holds(mark.column) or other.stage < own.stage
+        }
+      }
+    }
+  }
+
+  claim every i in 1..result.groups.size { result.groups[i - 1].stage <= result.groups[i].stage }
+
+  standings = standings_of(project)
+  order = line_up(standings)
+  line = order.map(task => standings[task])
+  groups = cut(line)
+  all_marks = marks(project, order)
+  prove every mark in all_marks {
+    line[mark.row].leader == line[mark.column].leader
+      or line[mark.column].stage < line[mark.row].stage
+  }
+
+  prove every group in groups {
+    every place, standing in line {
+      if group.holds(place) { group.stage == standing.stage }
+    }
+  }
+
+  Plan {
+    order,
+    groups,
+    marks: all_marks,
+    assumptions: all_marks.filter(mark => mark.is_backward()),
+  }
+}
+
+fn standings_of(project: Project) -> List<Standing> {
+  claim result.size == project.size()
+  claim every a, first in result {
+    every b, second in result {
+      (first.leader == second.leader) == reach_each_other(project, a, b)
+        and (if first.leader == second.leader { first.stage == second.stage })
+        and (if needs_of(project).has(a, b) {
+          first.leader == second.leader or first.stage > second.stage
+        })
+    }
+  }
+
+  reach = closure(needs_of(project))
+  stage_of = stages(reach)
+  leader_of = leaders(reach)
+  rank_of = ranks(project, leader_of)
+  List.filled_by(project.size(), task => Standing {
+    stage: stage_of[task],
+    leader: leader_of[task],
+    rank: rank_of[task],
+  })
+}
