@@ -1,0 +1,122 @@
+// Projects to explore before starting one's own. Each lists its tasks trade by trade, as a real
+// list tends to, and not in the order in which they can be done.
+import ./project { Project, Strength }
+
+pub table Example | title: Str {
+  library         | "Lakeside library"
+  bike            | "Electric cargo bike"
+}
+
+pub fn Example.project(self) -> Project {
+  match self {
+    :library => build(@title, library())
+    :bike => build(@title, bike())
+  }
+}
+
+data Need { source: Text, strength: Strength, wording: Text }
+data Row { name: Text, needs: List<Need> }
+
+fn task(name: Str, take needs: List<Need> = []) -> Row { Row { name, needs } }
+
+fn weak(source: Str, wording: Str = "") -> Need { Need { source, strength: :weak, wording } }
+
+fn medium(source: Str, wording: Str = "") -> Need { Need { source, strength: :medium, wording } }
+
+fn strong(source: Str) -> Need { Need { source, strength: :strong, wording: "" } }
+
+fn build(title: Str, rows: [Row]) -> Project {
+  var project = Project(title)
+  for row in rows { _ = project.add_task(row.name) }
+  for index, row in rows {
+    for need in row.needs {
+      source = rows.find_where(it => it.name == need.source) else panic("no task has this name")
+      cell = project.cell(index, source)
+      project.paint(cell, need.strength)
+      project.set_wording(cell, need.wording)
+    }
+  }
+
+  project
+}
+
+fn library() -> List<Row> {
+  [
+    task("Client brief"),
+    task("Cost plan", [
+      medium("Finishes"), medium("Foundations"), medium("Heating"), strong("Facade"),
+    ]),
+    task("Planning permit", [
+      strong("Facade"), medium("Cost plan"), weak("Fire strategy"), weak("Site survey"),
+    ]),
+    task("Floor plans", [
+      strong("Client brief"),
+      medium("Site survey"),
+      weak("Structural grid", "Columns stand on a 7.2 m grid."),
+      weak("Stairs and lifts", "There are two stair cores, one at each end."),
+    ]),
+    task("Facade", [
+      strong("Floor plans"),
+      medium("Structural grid"),
+      weak("Energy model", "No more than 40% of the south wall is glass."),
+    ]),
+    task("Stairs and lifts", [strong("Fire strategy"), medium("Floor plans")]),
+    task("Finishes", [
+      medium("Floor plans"),
+      weak("Lighting"),
+      weak("Cost plan", "Finishes may cost up to 180 a square metre."),
+    ]),
+    task("Foundations", [strong("Structural grid"), strong("Ground report")]),
+    task("Structural grid", [
+      strong("Floor plans"), medium("Stairs and lifts"), medium("Ground report"),
+    ]),
+    task("Heating", [strong("Energy model"), weak("Ground report")]),
+    task("Lighting", [strong("Daylight study"), weak("Floor plans")]),
+    task("Energy model", [
+      strong("Facade"),
+      medium("Lighting"),
+      medium("Heating", "A heat pump draws on the lake."),
+    ]),
+    task("Daylight study", [strong("Facade"), weak("Site survey")]),
+    task("Fire strategy", [strong("Floor plans"), weak("Client brief")]),
+    task("Site survey"),
+    task("Ground report"),
+  ]
+}
+
+fn bike() -> List<Row> {
+  [
+    task("Rider research"),
+    task("Frame", [
+      strong("Cargo box"),
+      medium("Battery", "The pack is 360 by 110 by 90 mm."),
+      weak("Motor"),
+    ]),
+    task("Cargo box", [
+      strong("Rider research"),
+      weak("Steering", "The steering rod runs under the floor."),
+    ]),
+    task("Steering", [strong("Frame")]),
+    task("Brakes", [strong("Total weight"), medium("Legal limits")]),
+    task("Total weight", [
+      strong("Frame"),
+      medium("Battery"),
+      medium("Cargo box"),
+      weak("Brakes", "The brakes weigh 1.2 kg."),
+    ]),
+    task("Motor", [
+      medium("Legal limits"),
+      medium("Rider research"),
+      weak("Total weight", "Loaded, the bike weighs 200 kg at most."),
+    ]),
+    task("Battery", [strong("Motor"), medium("Rider research")]),
+    task("Firmware", [
+      strong("Motor"),
+      medium("Legal limits"),
+      weak("Display", "The display shows four levels of assistance."),
+    ]),
+    task("Display", [medium("Firmware"), weak("Battery")]),
+    task("Road trials", [strong("Firmware"), strong("Brakes"), medium("Steering")]),
+    task("Legal limits"),
+  ]
+}

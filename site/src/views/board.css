@@ -1,0 +1,61 @@
+/* The half above the diagonal, where links point backward, is faintly red. */
+.board {
+  position: relative;
+  width: var(--side);
+  height: var(--side);
+  background:
+    linear-gradient(var(--rule) 1px, transparent 0) 0 0 / var(--cell) var(--cell),
+    linear-gradient(90deg, var(--rule) 1px, transparent 0) 0 0 / var(--cell) var(--cell),
+    linear-gradient(45deg, transparent 50%, color-mix(in srgb, var(--backward) 5%, transparent) 0),
+    var(--card);
+  box-shadow: 1px 1px 0 var(--rule), 0 6px 24px -8px #0003;
+}
+
+.cell, .box {
+  position: absolute;
+  width: calc(var(--span, 1) * var(--cell) + 1px);
+  height: calc(var(--span, 1) * var(--cell) + 1px);
+  translate: calc(var(--column) * var(--cell)) calc(var(--row) * var(--cell));
+  transition: translate var(--slide), width var(--slide), height var(--slide);
+  pointer-events: none;
+}
+
+.cell {
+  display: grid;
+  place-items: center;
+  transition: translate var(--slide);
+}
+
+.diagonal {
+  background: var(--hue, light-dark(#6f6b62, #8d9098));
+  color: var(--paper);
+  font-size: calc(var(--cell) * 0.2 + 6px);
+  font-variant-numeric: tabular-nums;
+  font-weight: 600;
+}
+
+.box {
+  border-radius: 2px;
+  outline: 2px solid var(--hue);
+  outline-offset: -1px;
+  background: color-mix(in srgb, var(--hue) 13%, transparent);
+  animation: appear var(--slide);
+}
+
+/* No link lies above a box, so its name can go there without hiding one. */
+.box span {
+  position: absolute;
+  right: 0;
+  bottom: 100%;
+  padding: 0 0.35rem;
+  border-radius: 4px 4px 0 0;
+  background: var(--hue);
+  color: var(--paper);
+  font-size: 0.72rem;
+  font-weight: 600;
+  white-space: nowrap;
+}
+
+@keyframes appear {
+  from, 60% { opacity: 0 }
+}

@@ -1,0 +1,12 @@
+.toolbar {
+  display: flex;
+  flex-wrap: wrap;
+  justify-content: space-between;
+  gap: 0.5rem 1rem;
+  padding: 0.75rem 1.25rem 0;
+}
+
+small {
+  color: var(--backward-text);
+  font-variant-numeric: tabular-nums;
+}
