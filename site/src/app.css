@@ -1,6 +1,7 @@
 .app {
   background: var(--paper);
   display: grid;
+  grid-template-rows: auto minmax(0, 1fr);
   height: 100dvh;
 }
 

@@ -1,5 +1,33 @@
-// Ways to read the grid back from where things really are on the screen.
-import test_tabs { BoundingBox, BrowserTab, css, wait }
+// Ways to use the grid, and to read it back from where things really are on the screen.
+import json
+import test_tabs { BoundingBox, BrowserTab, css, open_blank_tab, wait }
+import ./rules/helpers as projects
+
+// Opens the page on a project that's pictured as for `sketch`.
+pub fn open_sketch(picture: [Str], is_untangled: Bool = true) -> BrowserTab {
+  tab = open_blank_tab()
+  tab.store(:local, "project", json.encode(projects.sketch(picture)))
+  tab.store(:local, "untangled", json.encode(is_untangled))
+  tab.visit("/")
+  tab
+}
+
+// The point of the board that's in the middle of a cell.
+pub fn point_of(tab: BrowserTab, row: Int, column: Int) -> (F64, F64) {
+  side = tab.bounding_box(css(".board")).width / F64(tab.count(css(".row-name")))
+  ((F64(column) + 0.5) * side, (F64(row) + 0.5) * side)
+}
+
+pub fn point_at_cell(tab: BrowserTab, row: Int, column: Int) {
+  (x, y) = point_of(tab, row, column)
+  tab.point_at(css(".board"), x, y)
+}
+
+pub fn click_cell(tab: BrowserTab, row: Int, column: Int) {
+  point_at_cell(tab, row, column)
+  tab.pointer_down()
+  tab.pointer_up()
+}
 
 fn middle(box: BoundingBox) -> (F64, F64) { (box.x + box.width / 2.0, box.y + box.height / 2.0) }
 

@@ -1,17 +1,62 @@
-// The open project, and the plan that follows from it.
+// The open project, which is saved in the browser, and the plan that follows from it.
+import storage
+import extra/undo
 import ../rules/examples { Example }
 import ../rules/marks { marks }
 import ../rules/plan { untangle }
+import ../rules/project { Cell, Project }
 import ../rules/sequence { indexes }
+import ../rules/spots { Spot }
 
-pub var project = Example.library.project()
+const max_undo_steps = 200
+
+// Undo would erase another tab's work, so that clears the history.
+live saved = storage.slot("project", Example.library.project(), on.outside_change: @history.clear())
+var history = undo.History<Project>.new(max_steps: max_undo_steps)
+
+pub live project = @saved.value
 pub live plan = untangle(@project)
+pub live can_undo = @history.can_undo()
+pub live can_redo = @history.can_redo()
 
 // Whether the grid is in working order, or else in the order that the tasks are listed in.
-pub var is_untangled = true
+live untangling = storage.slot("untangled", true, shows_notice: false)
+pub live is_untangled = @untangling.value
 
 pub live listed_marks = marks(@project, indexes(@project.size()))
 pub live shown_order = if @is_untangled { @plan.order } else { indexes(@project.size()) }
 pub live shown_marks = if @is_untangled { @plan.marks } else { @listed_marks }
 
-pub fn show_untangled(is_wanted: Bool) { @is_untangled = is_wanted }
+pub fn show_untangled(is_wanted: Bool) { @untangling.set(is_wanted) }
+
+// Makes a change as one step to undo.
+pub fn change(make_change: pure fn(edit Project)) {
+  before = @saved.change(it => {
+    original = copy it
+    make_change(edit it)
+    original
+  })
+
+  if before != @project { @history.record(before) }
+}
+
+pub fn undo() {
+  var restored = copy @project
+  if @history.undo(edit restored) { @saved.set(restored) }
+}
+
+pub fn redo() {
+  var restored = copy @project
+  if @history.redo(edit restored) { @saved.set(restored) }
+}
+
+// The cell that's drawn at a spot, or none if that's off the grid.
+pub fn cell_at(spot: Spot) -> Cell? {
+  @project.cell(try @shown_order.get(spot.row), try @shown_order.get(spot.column))
+}
+
+pub fn spot_of(cell: Cell) -> Spot? {
+  Spot { row: try place_of(cell.task), column: try place_of(cell.source) }
+}
+
+fn place_of(id: Int) -> Size? { @shown_order.find(try @project.index_of(id)) }

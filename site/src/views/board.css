@@ -1,6 +1,8 @@
 /* The half above the diagonal, where links point backward, is faintly red. */
 .board {
   position: relative;
+  cursor: crosshair;
+  user-select: none;
   width: var(--side);
   height: var(--side);
   background:
@@ -25,6 +27,8 @@
   place-items: center;
   transition: translate var(--slide);
 }
+
+.wet { background: color-mix(in srgb, var(--forward) 15%, var(--card)) }
 
 .diagonal {
   background: var(--hue, light-dark(#6f6b62, #8d9098));

@@ -1,18 +1,45 @@
 // The square part of the grid: its boxes, its diagonal and its marks.
 import ../rules/marks { Mark }
 import ../rules/outline { loop_at, loops_of }
+import ../rules/project { Cell }
+import ../rules/spots { Spot }
+import ../state/painting
 import ../state/workspace
 
 pub view Board() {
-  <div class="board">
+  <div
+    class="board"
+    on.pointerdown={if event.button == 0 { painting.begin_stroke(event.id, spot_under(event)) }}
+    on.pointermove={painting.extend_stroke(event.id, spot_under(event))}
+    on.pointerup={painting.end_stroke(event.id)}
+    on.pointercancel={painting.cancel_stroke()}
+  >
     if workspace.is_untangled { <Boxes/> }
     <Diagonal/>
-    // Marks are drawn in the order of their ids, since an element that changes its turn can't
-    // slide.
+    // Marks are sorted by id, since an element that's moved in the document doesn't slide.
     for mark in workspace.shown_marks.sorted_by(it => (it.cell.task, it.cell.source)) {
       <Dot mark={mark}/>
     }
+    if painting.stroke is some(stroke) { <WetPaint cells={stroke.cells}/> }
   </div>
+}
+
+fn spot_under(event: PointerEvent) -> Spot {
+  size = F64(workspace.project.size())
+  Spot {
+    row: (event.y / event.height * size).floor().to_int_clamped(-1000, 1000),
+    column: (event.x / event.width * size).floor().to_int_clamped(-1000, 1000),
+  }
+}
+
+view WetPaint(cells: [Cell]) {
+  for i, cell in cells key i {
+    spot = workspace.spot_of(cell) else continue
+    if cell.task == cell.source { continue }
+    <div class="cell wet" style.--row={spot.row} style.--column={spot.column}>
+      if painting.brush is some(strength) { <i class="dot {strength.name}"></i> }
+    </div>
+  }
 }
 
 view Boxes() {

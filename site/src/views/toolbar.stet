@@ -1,10 +1,26 @@
 // The controls above the grid.
 import icons { Icon }
+import ../rules/project { Strength }
+import ../state/painting
 import ../state/workspace
 
 pub view Toolbar() {
   <div class="toolbar">
+    <Brushes/>
     <OrderSwitch/>
+  </div>
+}
+
+view Brushes() {
+  <div class="segmented" role="group" aria-label="Brush">
+    for strength in Strength.all {
+      <button aria-pressed={painting.brush == strength} on.click={painting.choose_brush(strength)}>
+        <i class="dot {strength.name}"></i>{strength.label}
+      </button>
+    }
+    <button aria-pressed={painting.brush is none} on.click={painting.choose_brush(none)}>
+      <Icon name={icons.eraser}/>"Erase"
+    </button>
   </div>
 }
 

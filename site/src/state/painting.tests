@@ -1,0 +1,69 @@
+import test_tabs { css }
+import ../helpers {
+  click_cell, drawn_links, open_sketch, point_at_cell, point_of, rows, rows_under,
+}
+
+with test_tabs
+
+test "a click paints a cell, another brush repaints it, and the same brush clears it" {
+  tab = open_sketch(["...", "...", "..."])
+  click_cell(tab, 2, 0)
+  expect drawn_links(tab, ".medium") == ["C < A"]
+  tab.click("Strong")
+  click_cell(tab, 2, 0)
+  expect drawn_links(tab, ".strong") == ["C < A"]
+  click_cell(tab, 2, 0)
+  expect drawn_links(tab) == []
+}
+
+test "a click in the untangled grid paints the tasks that are shown there" {
+  tab = open_sketch([".s.", "..s", "..."])
+  expect rows(tab) == ["C", "B", "A"]
+  tab.click("Weak")
+  click_cell(tab, 0, 2)
+  expect drawn_links(tab, ".weak.backward") == ["C < A"]
+  expect rows_under(tab, css(".box")) == ["C, B, A"]
+}
+
+test "the diagonal can't be painted, and trying leaves nothing to undo" {
+  tab = open_sketch(["..", ".."])
+  click_cell(tab, 1, 1)
+  expect drawn_links(tab) == [] and tab.is_disabled("Undo")
+}
+
+test "a quick stroke off the edge fills each cell on its way, and the rows move only at its end" {
+  tab = open_sketch(["....", "....", "....", "...."])
+  point_at_cell(tab, 1, 0)
+  tab.pointer_down()
+  point_at_cell(tab, 1, 5)
+  expect rows(tab) == ["A", "B", "C", "D"] and tab.count(css(".wet")) == 3
+  tab.pointer_up()
+  expect rows(tab) == ["A", "C", "D", "B"] and tab.count(css(".wet")) == 0
+  expect drawn_links(tab) == ["B < A", "B < C", "B < D"]
+
+  tab.click("Undo")
+  expect drawn_links(tab) == [] and tab.is_disabled("Undo")
+  tab.click("Redo")
+  expect drawn_links(tab).size == 3 and tab.is_disabled("Redo")
+}
+
+test "the eraser clears only what it crosses" {
+  tab = open_sketch(["...", "w..", "sm."])
+  tab.click("Erase")
+  point_at_cell(tab, 2, 0)
+  tab.pointer_down()
+  point_at_cell(tab, 2, 1)
+  tab.pointer_up()
+  expect drawn_links(tab) == ["B < A"]
+}
+
+test "a tap paints, but a touch that's interrupted doesn't" {
+  tab = open_sketch(["..", ".."])
+  (x, y) = point_of(tab, 1, 0)
+  tab.finger_down(css(".board"), x, y)
+  tab.cancel_touch()
+  expect drawn_links(tab) == [] and tab.count(css(".wet")) == 0
+  tab.finger_down(css(".board"), x, y)
+  tab.finger_up()
+  expect drawn_links(tab) == ["B < A"]
+}

@@ -1,0 +1,32 @@
+import test_tabs { css, open_tab }
+import ../helpers { click_cell, drawn_links, open_sketch, rows }
+
+with test_tabs
+
+test "the links and the choice of order are still there after a reload" {
+  tab = open_sketch(["..", ".."])
+  click_cell(tab, 0, 1)
+  tab.click(css("#as-listed"))
+  tab.reload()
+  expect rows(tab) == ["A", "B"] and drawn_links(tab) == ["A < B"]
+}
+
+test "two tabs keep each other's work, and neither can undo the other's" {
+  first = open_sketch(["...", "...", "..."], is_untangled: false)
+  second = open_tab("/")
+  click_cell(first, 1, 0)
+  expect first.is_enabled("Undo")
+  click_cell(second, 2, 0)
+  expect drawn_links(first) == ["B < A", "C < A"] and first.is_disabled("Undo")
+  second.click("Undo")
+  expect drawn_links(first) == ["B < A"]
+}
+
+test "when the browser can't save, the page says so and goes on working" {
+  tab = open_sketch(["...", "...", "..."], is_untangled: false)
+  tab.set_storage_full(true)
+  click_cell(tab, 1, 0)
+  click_cell(tab, 2, 0)
+  expect drawn_links(tab) == ["B < A", "C < A"]
+  expect tab.screen().contains("save")
+}

@@ -1,0 +1,25 @@
+header {
+  grid-column: 1 / -1;
+  display: flex;
+  align-items: center;
+  gap: 0.75rem;
+  padding: 0.5rem 1.25rem;
+  border-bottom: 1px solid var(--rule);
+  background: var(--card);
+}
+
+h1 {
+  margin: 0;
+  font-size: 1.2rem;
+  white-space: nowrap;
+}
+
+.logo { flex: none; width: 1.6rem; fill: var(--forward) }
+.logo rect { fill: var(--backward) }
+
+.actions {
+  display: flex;
+  align-items: center;
+  gap: 0.25rem;
+  margin-left: auto;
+}

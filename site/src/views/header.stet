@@ -1,0 +1,38 @@
+// The bar along the top of the page.
+import icons { Icon }
+import ../state/workspace
+
+pub view Header() {
+  <header>
+    <Logo/>
+    <h1>"Rework Loop Matrix"</h1>
+    <div class="actions">
+      <button
+        class="ghost icon"
+        aria-label="Undo"
+        data-tip="Undo"
+        disabled={not workspace.can_undo}
+        on.click={workspace.undo()}
+      >
+        <Icon name={icons.undo_2}/>
+      </button>
+      <button
+        class="ghost icon"
+        aria-label="Redo"
+        data-tip="Redo"
+        disabled={not workspace.can_redo}
+        on.click={workspace.redo()}
+      >
+        <Icon name={icons.redo_2}/>
+      </button>
+    </div>
+  </header>
+}
+
+view Logo() {
+  <svg class="logo" viewBox="0 0 24 24" aria-hidden="true">
+    <path d="M0 0h12v12H0zM12 12h12v12H12z"/>
+    <circle cx="6" cy="18" r="4"/>
+    <rect x="15.5" y="3.5" width="5" height="5" rx="1"/>
+  </svg>
+}
