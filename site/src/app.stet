@@ -1,15 +1,26 @@
+import widgets/shortcuts
 import widgets/tooltips
+import ./state/commands
+import ./views/caption { Caption }
+import ./views/help { Help }
 import ./views/header { Header }
 import ./views/matrix { Matrix }
 import ./views/toolbar { Toolbar }
 
 view Page() {
-  <div class="app">
+  var listener = shortcuts.Listener()
+
+  <div
+    class="app"
+    on.keydown={if @listener.press(event, commands.commands) is some(id) { commands.run(id) }}
+  >
     <Header/>
     <main>
       <Toolbar/>
       <Matrix/>
+      <Caption/>
     </main>
+    if commands.is_help_open { <Help/> }
     <tooltips.Tooltips/>
   </div>
 }

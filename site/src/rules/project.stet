@@ -55,6 +55,11 @@ pub fn Project.size(self) -> Size { @tasks.size }
 
 pub fn Project.index_of(self, id: Int) -> Size? { @tasks.find_where(task => task.id == id) }
 
+// What to call a task. It's empty if there's no such task.
+pub fn Project.name_of(self, id: Int) -> Text {
+  @tasks.first_where(task => task.id == id)?.label() else ""
+}
+
 // The cell for two tasks, given their indexes in the list.
 pub fn Project.cell(self, task: Size, source: Size) -> Cell {
   Cell { task: @tasks[task].id, source: @tasks[source].id }

@@ -37,7 +37,7 @@ pub fn end_stroke(pointer: Int) {
 pub fn cancel_stroke() { @stroke = none }
 
 // Paints one cell, or clears it if it already has the brush's strength.
-fn dab(cell: Cell) {
+pub fn dab(cell: Cell) {
   is_painted = workspace.project.links.get(cell)?.strength == @brush
   paint([cell], if is_painted { none } else { @brush })
 }

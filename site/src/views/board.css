@@ -28,6 +28,24 @@
   transition: translate var(--slide);
 }
 
+.band {
+  position: absolute;
+  background: color-mix(in srgb, var(--forward) 8%, transparent);
+  pointer-events: none;
+}
+
+.band.across { inset: calc(var(--row) * var(--cell)) 0 auto; height: var(--cell) }
+.band.down { inset: 0 auto 0 calc(var(--column) * var(--cell)); width: var(--cell) }
+
+/* The margin keeps the cursor clear of the names, which stay put as the sheet scrolls. */
+.cursor {
+  z-index: 1;
+  outline: 2px solid var(--foreground);
+  outline-offset: -1px;
+  scroll-margin: var(--head) 0 0 var(--names);
+  transition: none;
+}
+
 .wet { background: color-mix(in srgb, var(--forward) 15%, var(--card)) }
 
 .diagonal {

@@ -3,18 +3,26 @@ import ../rules/marks { Mark }
 import ../rules/outline { loop_at, loops_of }
 import ../rules/project { Cell }
 import ../rules/spots { Spot }
+import ../state/cursor
 import ../state/painting
 import ../state/workspace
 
 pub view Board() {
   <div
     class="board"
-    on.pointerdown={if event.button == 0 { painting.begin_stroke(event.id, spot_under(event)) }}
-    on.pointermove={painting.extend_stroke(event.id, spot_under(event))}
+    role="application"
+    aria-label="Dependency grid. The arrow keys move, and Space paints."
+    tabindex="0"
+    on.keydown={press(event)}
+    on.blur={cursor.point_at(none)}
+    on.pointerleave={if not event.touch { cursor.point_at(none) }}
+    on.pointerdown={press_pointer(event)}
+    on.pointermove={move_pointer(event)}
     on.pointerup={painting.end_stroke(event.id)}
     on.pointercancel={painting.cancel_stroke()}
   >
     if workspace.is_untangled { <Boxes/> }
+    if cursor.spot is some(spot) { <Crosshair spot={spot}/> }
     <Diagonal/>
     // Marks are sorted by id, since an element that's moved in the document doesn't slide.
     for mark in workspace.shown_marks.sorted_by(it => (it.cell.task, it.cell.source)) {
@@ -24,12 +32,44 @@ pub view Board() {
   </div>
 }
 
+fn press(event: KeyEvent) {
+  if event.ctrl or event.meta or event.alt { return }
+  match event.key {
+    "ArrowUp" => cursor.step(-1, 0)
+    "ArrowDown" => cursor.step(1, 0)
+    "ArrowLeft" => cursor.step(0, -1)
+    "ArrowRight" => cursor.step(0, 1)
+    " " | "Enter" => if not event.repeat and cursor.cell is some(cell) { painting.dab(copy cell) }
+    else => return
+  }
+
+  event.prevent_default()
+  Window.scroll_into_view("cursor")
+}
+
+fn press_pointer(event: PointerEvent) {
+  if event.button != 0 { return }
+  cursor.point_at(workspace.cell_at(spot_under(event)))
+  painting.begin_stroke(event.id, spot_under(event))
+}
+
+fn move_pointer(event: PointerEvent) {
+  cursor.point_at(workspace.cell_at(spot_under(event)))
+  painting.extend_stroke(event.id, spot_under(event))
+}
+
 fn spot_under(event: PointerEvent) -> Spot {
   size = F64(workspace.project.size())
   Spot {
     row: (event.y / event.height * size).floor().to_int_clamped(-1000, 1000),
     column: (event.x / event.width * size).floor().to_int_clamped(-1000, 1000),
   }
+}
+
+view Crosshair(spot: Spot) {
+  <div class="band across" style.--row={spot.row}></div>
+  <div class="band down" style.--column={spot.column}></div>
+  <div id="cursor" class="cell cursor" style.--row={spot.row} style.--column={spot.column}></div>
 }
 
 view WetPaint(cells: [Cell]) {

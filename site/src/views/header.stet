@@ -1,5 +1,6 @@
 // The bar along the top of the page.
 import icons { Icon }
+import ../state/commands
 import ../state/workspace
 
 pub view Header() {
@@ -24,6 +25,14 @@ pub view Header() {
         on.click={workspace.redo()}
       >
         <Icon name={icons.redo_2}/>
+      </button>
+      <button
+        class="ghost icon"
+        aria-label="How it works"
+        data-tip="How it works"
+        on.click={commands.show_help(true)}
+      >
+        <Icon name={icons.circle_question_mark}/>
       </button>
     </div>
   </header>

@@ -78,6 +78,8 @@
   white-space: nowrap;
 }
 
+.current { color: var(--forward); font-weight: 700 }
+
 .row-name small {
   flex: none;
   width: 1.1rem;

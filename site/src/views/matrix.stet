@@ -1,6 +1,7 @@
 // The grid, with its labels. Everything on it is placed by a CSS variable and keyed by the ids of
 // its tasks, so that it slides to its new place when the order changes.
 import ../rules/outline { stages_of }
+import ../state/cursor
 import ../state/workspace
 import ./board { Board }
 
@@ -13,14 +14,22 @@ pub view Matrix() {
       </div>
       <div class="column-names" aria-hidden="true">
         for index, task in workspace.project.tasks {
-          <div class="column-name" style.--place={workspace.shown_order.find(index)}>
+          <div
+            class="column-name"
+            class.current={cursor.cell?.source == task.id}
+            style.--place={workspace.shown_order.find(index)}
+          >
             <span>{task.label()}</span>
           </div>
         }
       </div>
       <div class="row-names">
         for index, task in workspace.project.tasks {
-          <div class="row-name" style.--place={workspace.shown_order.find(index)}>
+          <div
+            class="row-name"
+            class.current={cursor.cell?.task == task.id}
+            style.--place={workspace.shown_order.find(index)}
+          >
             <span>{task.label()}</span>
             <small>{index + 1}</small>
           </div>

@@ -1,0 +1,53 @@
+import test_tabs { BrowserTab, css }
+import ../helpers { drawn_links, open_sketch, point_at_cell, rows, rows_under }
+
+with test_tabs
+
+fn caption(tab: BrowserTab) -> Text { tab.texts(css(".caption p")).join("") }
+
+test "the caption says what the cell under the pointer means" {
+  tab = open_sketch([".w.", "s..", "m.."])
+  point_at_cell(tab, 0, 1)
+  expect caption(tab) == "A needs B. This weak link points backward."
+  expect rows_under(tab, css(".cursor")) == ["A"]
+  point_at_cell(tab, 2, 0)
+  expect caption(tab) == "C needs A. This medium link flows forward."
+  point_at_cell(tab, 2, 1)
+  expect caption(tab) == "C has no link to B."
+  point_at_cell(tab, 0, 0)
+  expect caption(tab) == "A needs 1 task, and feeds 2. It's in loop A."
+  tab.hover("Weak")
+  expect caption(tab).starts_with("Click or drag")
+}
+
+test "the keys paint, and the cursor follows its link when the rows move" {
+  tab = open_sketch(["...", "...", "..."])
+  tab.press_in(css(".board"), "3")
+  for key in ["down", "up", "up", "right", "right", "right", "space"] { tab.press(key) }
+  expect rows(tab) == ["B", "C", "A"]
+  expect caption(tab) == "A needs C. This strong link flows forward."
+  tab.press("u")
+  expect caption(tab) == "A needs C. This strong link points backward."
+  tab.press("enter")
+  expect drawn_links(tab) == []
+  tab.press("ctrl+z")
+  expect drawn_links(tab, ".strong") == ["A < C"]
+}
+
+test "Escape, or a change of order, drops a stroke that's under way" {
+  tab = open_sketch(["...", "...", "..."])
+  point_at_cell(tab, 2, 0)
+  tab.pointer_down()
+  point_at_cell(tab, 2, 1)
+  tab.press(each("escape", "u"))
+  tab.pointer_up()
+  expect drawn_links(tab) == []
+}
+
+test "the help opens and closes" {
+  tab = open_sketch(["..", ".."])
+  tab.press("?")
+  expect tab.is_visible("Switch the grid's order")
+  tab.click("Close")
+  expect not tab.is_visible("Switch the grid's order")
+}
