@@ -34,10 +34,25 @@
   border-radius: 50%;
   background: var(--forward);
   color: var(--paper);
-  transition: background-color var(--slide), width 150ms;
+  transition: background-color var(--slide), width 150ms, rotate 300ms;
 }
 
 .dot.weak { --size: 0.3 }
 .dot.medium { --size: 0.52 }
 .dot.strong { --size: 0.76 }
 .dot.backward { background: var(--backward); border-radius: 12% }
+.dot.backward[data-answer="agreed"] { background: var(--agreed); rotate: 45deg }
+.dot[data-answer="refused"] { outline: 1.5px solid var(--foreground); outline-offset: 1.5px }
+
+.loop-tag {
+  margin-right: 0.25rem;
+  padding: 0.1rem 0.45rem;
+  border-radius: 4px;
+  background: var(--hue);
+  color: var(--paper);
+  font-size: 0.86rem;
+  font-weight: 600;
+}
+
+/* Toasts go over the grid's margin, so that they don't hide the list that they're about. */
+.toasts { --toasts-inset: auto auto 3.5rem 1rem }

@@ -1,7 +1,7 @@
 .app {
   background: var(--paper);
   display: grid;
-  grid-template-rows: auto minmax(0, 1fr);
+  grid-template: auto minmax(0, 1fr) / minmax(0, 1fr) clamp(23rem, 33vw, 32rem);
   height: 100dvh;
 }
 

@@ -1,5 +1,7 @@
 import widgets/shortcuts
+import widgets/toasts
 import widgets/tooltips
+import ./views/panel { Panel }
 import ./state/commands
 import ./views/caption { Caption }
 import ./views/help { Help }
@@ -20,7 +22,9 @@ view Page() {
       <Matrix/>
       <Caption/>
     </main>
+    <Panel/>
     if commands.is_help_open { <Help/> }
+    <toasts.ToastList/>
     <tooltips.Tooltips/>
   </div>
 }

@@ -11,6 +11,11 @@ pub live cell = if @spot is none { none } else { @pointed }
 
 pub fn point_at(target: Cell?) { @pointed = target }
 
+// Hides the cursor, unless it has already moved on from this cell.
+pub fn leave(target: Cell) {
+  if @pointed == target { @pointed = none }
+}
+
 // If there's no cursor, this puts it in the first cell.
 pub fn step(down: Int, right: Int) {
   to = if @spot is some(from) {

@@ -4,15 +4,19 @@ import extra/undo
 import ../rules/examples { Example }
 import ../rules/marks { marks }
 import ../rules/plan { untangle }
-import ../rules/project { Cell, Project }
+import ../rules/project { Answer, Cell, Project }
 import ../rules/sequence { indexes }
 import ../rules/spots { Spot }
 
 const max_undo_steps = 200
 
+// Somewhere that text is typed.
+pub type Field = wording(Cell)
+
 // Undo would erase another tab's work, so that clears the history.
-live saved = storage.slot("project", Example.library.project(), on.outside_change: @history.clear())
+live saved = storage.slot("project", Example.library.project(), on.outside_change: forget_history())
 var history = undo.History<Project>.new(max_steps: max_undo_steps)
+var last_field: Field? = none
 
 pub live project = @saved.value
 pub live plan = untangle(@project)
@@ -29,23 +33,38 @@ pub live shown_marks = if @is_untangled { @plan.marks } else { @listed_marks }
 
 pub fn show_untangled(is_wanted: Bool) { @untangling.set(is_wanted) }
 
-// Makes a change as one step to undo.
-pub fn change(make_change: pure fn(edit Project)) {
+// Makes a change as one step to undo. Typing that goes on in the same `field` joins the last step.
+pub fn change(make_change: pure fn(edit Project), field: Field? = none) {
   before = @saved.change(it => {
     original = copy it
     make_change(edit it)
     original
   })
 
-  if before != @project { @history.record(before) }
+  if before == @project { return }
+  if field is none or field != @last_field { @history.record(before) }
+  @last_field = field
+}
+
+pub fn set_answer(cell: Cell, answer: Answer) { change(it => it.set_answer(cell, answer)) }
+
+pub fn set_wording(cell: Cell, wording: Str) {
+  change(it => it.set_wording(cell, wording), field: :wording(cell))
+}
+
+fn forget_history() {
+  @history.clear()
+  @last_field = none
 }
 
 pub fn undo() {
+  @last_field = none
   var restored = copy @project
   if @history.undo(edit restored) { @saved.set(restored) }
 }
 
 pub fn redo() {
+  @last_field = none
   var restored = copy @project
   if @history.redo(edit restored) { @saved.set(restored) }
 }

@@ -6,6 +6,7 @@ import ../rules/spots { Spot }
 import ../state/cursor
 import ../state/painting
 import ../state/workspace
+import ./trace { Trace }
 
 pub view Board() {
   <div
@@ -23,6 +24,7 @@ pub view Board() {
   >
     if workspace.is_untangled { <Boxes/> }
     if cursor.spot is some(spot) { <Crosshair spot={spot}/> }
+    <Trace/>
     <Diagonal/>
     // Marks are sorted by id, since an element that's moved in the document doesn't slide.
     for mark in workspace.shown_marks.sorted_by(it => (it.cell.task, it.cell.source)) {

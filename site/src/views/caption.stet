@@ -16,6 +16,7 @@ pub view Caption() {
     <ul class="legend" aria-label="Legend">
       <li><i class="dot medium"></i>"Flows forward"</li>
       <li><i class="dot medium backward"></i>"Points backward"</li>
+      <li><i class="dot medium backward" data-answer="agreed"></i>"Agreed"</li>
     </ul>
   </div>
 }

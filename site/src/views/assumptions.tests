@@ -1,0 +1,87 @@
+import test_tabs { BrowserTab, css, open_tab }
+import ../helpers { drawn_links, open_sketch, rows }
+
+with test_tabs
+
+fn cards(tab: BrowserTab) -> List<Text> { tab.texts(css(".assumption h4")) }
+
+test "the example's five backward links are listed under their loops, with the work at risk" {
+  tab = open_tab("/")
+  expect tab.texts(css("aside h3, aside h4")) == [
+    "Loop A 4 tasks, in stage 2",
+    "Floor plans starts without Stairs and lifts",
+    "Floor plans starts without Structural grid",
+    "Loop B 5 tasks, in stage 3",
+    "Facade starts without Energy model",
+    "Energy model starts without Heating",
+    "Loop C 2 tasks, in stage 4",
+    "Finishes starts without Cost plan",
+  ]
+  expect tab.texts(css(".strength")) == ["Weak", "Weak", "Weak", "Medium", "Weak"]
+  expect tab.texts(css(".risk"))[0]
+    == "If it's wrong, revisit Floor plans, Fire strategy, Stairs and lifts."
+  expect tab.value("What Floor plans assumes about Structural grid")
+    == "Columns stand on a 7.2 m grid."
+}
+
+test "with no circles there's nothing to assume, even if the list is in the wrong order" {
+  tab = open_sketch([".s", ".."], is_untangled: false)
+  expect cards(tab) == [] and tab.has_text(css("aside"), "nothing to assume")
+}
+
+test "an agreed assumption is counted, turns green, and can't be reworded until it's unticked" {
+  tab = open_sketch([".ww", "s..", "s.."])
+  tab.click("Agreed: A without C")
+  expect tab.is_visible("1 of 2 agreed")
+  expect drawn_links(tab, "[data-answer=agreed]") == ["A < C"]
+  expect tab.attribute("What A assumes about C", "readonly") is not none
+  tab.click("Agreed: A without C")
+  expect tab.is_visible("0 of 2 agreed")
+  expect tab.attribute("What A assumes about C", "readonly") is none
+}
+
+test "wording is saved as it's typed, and each field's typing is one step to undo" {
+  tab = open_sketch([".ww", "s..", "s.."])
+  tab.type("What A assumes about B", "Two doors")
+  tab.type("What A assumes about C", "One window")
+  tab.click("Undo")
+  tab.reload()
+  expect tab.value("What A assumes about B") == "Two doors"
+  expect tab.value("What A assumes about C") == ""
+}
+
+test "ruling a link out finds the next weakest, and allowing it again brings its wording back" {
+  tab = open_sketch(["..w", "m..", ".s."])
+  tab.type("What A assumes about C", "Two doors")
+  tab.click("Can't assume: A without C")
+  expect cards(tab) == ["B starts without A"] and rows(tab) == ["B", "C", "A"]
+  expect tab.is_visible("To assume instead: B without A.")
+  expect tab.texts(css(".ruled-out span")) == ["A waits for C"]
+  tab.click("Allow again: A without C")
+  expect tab.value("What A assumes about C") == "Two doors"
+  expect tab.count(css(".ruled-out")) == 0
+}
+
+test "a double click rules out only one link" {
+  tab = open_sketch(["..w", "m..", ".s."])
+  tab.double_click("Can't assume: A without C")
+  expect tab.texts(css(".ruled-out span")) == ["A waits for C"]
+}
+
+test "a link that was ruled out but still points backward stays in the list, with a warning" {
+  tab = open_sketch([".w", "s."])
+  tab.click("Can't assume: A without B")
+  expect tab.count(css(".alert")) == 0
+  tab.click("Can't assume: B without A")
+  expect cards(tab) == ["A starts without B"] and tab.has_text(css(".alert"), "no better order")
+  expect drawn_links(tab, ".backward") == ["A < B"]
+}
+
+test "pointing at a card traces its circle on the grid, in either order" {
+  tab = open_sketch([".s.", "..s", "w.."])
+  expect tab.count(css(".trace")) == 0
+  tab.hover(css(".assumption"))
+  expect tab.attribute(css(".trace polygon"), "points") == "0,0 0,1 1,1 1,2 2,2 2,0"
+  tab.press("u")
+  expect tab.attribute(css(".trace polygon"), "points") == "2,2 2,1 1,1 1,0 0,0 0,2"
+}

@@ -1,0 +1,20 @@
+aside {
+  display: flex;
+  flex-direction: column;
+  min-width: 0;
+  min-height: 0;
+  border-left: 1px solid var(--rule);
+  background: var(--card);
+}
+
+.panel-body {
+  position: relative;
+  display: grid;
+  grid-template-columns: minmax(0, 1fr);
+  align-content: start;
+  flex: 1;
+  gap: 1.1rem;
+  margin: 0;
+  padding: 1rem 1.25rem 2rem;
+  overflow-y: auto;
+}
