@@ -1,7 +1,7 @@
 // The plan as people read it, with names for its tasks and letters for its boxes.
 import ./groups { Group }
 import ./plan { Plan }
-import ./project { Project, Task }
+import ./project { Project }
 
 // A box, which the page calls a loop. `number` counts the boxes from 0, in working order.
 pub data Loop { number: Size, group: Group }
@@ -40,6 +40,7 @@ pub fn stages_of(plan: Plan) -> List<Stage> {
   stages
 }
 
-pub fn tasks_in(project: Project, order: [Size]) -> List<Task> {
-  order.map(index => project.tasks[index])
+// The names of the tasks whose results are assumed by the task at this place.
+pub fn assumed_at(project: Project, plan: Plan, place: Size) -> List<Text> {
+  plan.assumptions.filter(mark => mark.row == place).map(mark => project.name_of(mark.cell.source))
 }

@@ -18,3 +18,5 @@ aside {
   padding: 1rem 1.25rem 2rem;
   overflow-y: auto;
 }
+
+.panel-tabs { flex: none; padding: 0.4rem 1.25rem 0 }

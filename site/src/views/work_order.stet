@@ -1,0 +1,56 @@
+// The staged work order.
+import ../rules/outline { Loop, assumed_at, loop_at, stages_of }
+import ../rules/project { Cell }
+import ../state/cursor
+import ../state/workspace
+
+pub view WorkOrder() {
+  if workspace.project.size() == 0 {
+    <p class="empty">"Add some tasks, and their order will appear here."</p>
+    return
+  }
+  <p class="muted">
+    "What's in one stage can go on side by side. Work through a loop from the top, and check its "
+    "assumptions before moving on."
+  </p>
+  <ol class="work-order">
+    for stage in stages_of(workspace.plan) {
+      <li class="work-stage">
+        <h3>"Stage {stage.number}"</h3>
+        <ul>
+          for group in stage.groups {
+            if loop_at(workspace.plan, group.start) is some(own) {
+              <LoopSteps own={own}/>
+            } else {
+              <Step place={group.start}/>
+            }
+          }
+        </ul>
+      </li>
+    }
+  </ol>
+}
+
+view LoopSteps(own: Loop) {
+  <li class="loop" data-hue={own.hue()}>
+    <span class="loop-tag">"Loop {own.letter()}"</span>
+    <ol>
+      for place in own.group.start..own.group.end { <Step place={place}/> }
+    </ol>
+  </li>
+}
+
+view Step(place: Size) {
+  task = workspace.project.tasks.get(workspace.plan.order.get(place) else return) else return
+  assumed = assumed_at(workspace.project, workspace.plan, place)
+  own_cell = Cell { task: task.id, source: task.id }
+
+  <li
+    class="step"
+    on.pointerenter={cursor.point_at(own_cell)}
+    on.pointerleave={cursor.leave(own_cell)}
+  >
+    {task.label()}
+    if not assumed.is_empty() { " " <small>"assumes {assumed.join(", ")}"</small> }
+  </li>
+}
