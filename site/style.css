@@ -5,8 +5,8 @@
 :root {
   --font-size: 14px;
   --font-heading: "Iowan Old Style", Charter, "Bitstream Charter", Georgia, serif;
-  --paper: light-dark(#faf7f0, #191b1f);
-  --rule: light-dark(#e4ded0, #2f333a);
+  --paper: light-dark(#faf7f0, #161310);
+  --rule: light-dark(#e4ded0, #37322c);
   --forward: light-dark(#23507a, #8ab6e2);
   --backward: light-dark(#e0452b, #ff7d63);
   --backward-text: light-dark(#b8301a, #ff9580);
@@ -56,3 +56,10 @@
 
 /* Toasts go over the grid's margin, so that they don't hide the list that they're about. */
 .toasts { --toasts-inset: auto auto 3.5rem 1rem }
+
+/* A field that reads as plain text until it's pointed at. */
+input.quiet:not(:hover, :focus) {
+  border-color: transparent;
+  background: none;
+  box-shadow: none;
+}

@@ -89,6 +89,16 @@ pub fn Project.rename_task(edit self, id: Int, name: Str) {
   @tasks[index].name = name
 }
 
+// Moves a task to just before another in the list, or to the end if there's no other.
+pub fn Project.move_task(edit self, id: Int, before: Int?) {
+  claim is_permutation(@tasks, old @tasks) and @links == old @links
+
+  from = @index_of(id) else return
+  target = if before is some(other) { @index_of(other) else return } else { @tasks.size }
+  task = @tasks.remove(from)
+  @tasks.insert(if target > from { target - 1 } else { target }, task)
+}
+
 pub fn Project.remove_task(edit self, id: Int) {
   claim @tasks == (old @tasks).filter(task => task.id != id)
   claim every cell: Cell {

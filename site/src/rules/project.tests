@@ -45,3 +45,13 @@ test "a saved project reads back, unless it breaks the rules" {
   expect json.try_decode<Project>(saved.replace(`"source":1`, `"source":7`)) is none
   expect json.try_decode<Project>(saved.replace(`"source":1`, `"source":2`)) is none
 }
+
+test "a task moves up, down or to the end" {
+  var project = three_tasks()
+  project.move_task(1, 3)
+  expect project.tasks.map(task => task.id) == [2, 1, 3]
+  project.move_task(3, 2)
+  expect project.tasks.map(task => task.id) == [3, 2, 1]
+  project.move_task(3, none)
+  expect project.tasks.map(task => task.id) == [2, 1, 3]
+}

@@ -11,7 +11,7 @@ import ../rules/spots { Spot }
 const max_undo_steps = 200
 
 // Somewhere that text is typed.
-pub type Field = wording(Cell)
+pub type Field = title | name(Int) | wording(Cell)
 
 // Undo would erase another tab's work, so that clears the history.
 live saved = storage.slot("project", Example.library.project(), on.outside_change: forget_history())

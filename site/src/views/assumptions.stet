@@ -138,7 +138,7 @@ view AllowAgain(cell: Cell) {
   </button>
 }
 
-fn rule_out(take cell: Cell) {
+fn rule_out(cell: Cell) {
   before = workspace.plan.assumptions.map(mark => mark.cell)
   workspace.set_answer(cell, :refused)
   added = workspace.plan.assumptions.filter(mark => not before.has(mark.cell))

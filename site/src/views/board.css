@@ -49,7 +49,7 @@
 .wet { background: color-mix(in srgb, var(--forward) 15%, var(--card)) }
 
 .diagonal {
-  background: var(--hue, light-dark(#6f6b62, #8d9098));
+  background: var(--hue, light-dark(#6f6b62, #99938a));
   color: var(--paper);
   font-size: calc(var(--cell) * 0.2 + 6px);
   font-variant-numeric: tabular-nums;

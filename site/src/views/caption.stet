@@ -8,6 +8,7 @@ pub view Caption() {
   <div class="caption">
     <p role="status">
       match cursor.cell {
+        none if workspace.project.size() == 0 => ""
         none => "Click or drag in a task's row, under each task whose results it needs."
         some(cell) if cell.task == cell.source => <AboutTask id={cell.task}/>
         some(cell) => <AboutLink cell={cell}/>

@@ -23,3 +23,5 @@ h1 {
   gap: 0.25rem;
   margin-left: auto;
 }
+
+input { flex: 0 1 22rem; min-width: 0; font-size: 1.05rem; text-overflow: ellipsis }

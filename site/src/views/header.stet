@@ -7,6 +7,13 @@ pub view Header() {
   <header>
     <Logo/>
     <h1>"Rework Loop Matrix"</h1>
+    <input
+      class="quiet"
+      aria-label="Project title"
+      placeholder="Untitled project"
+      value={workspace.project.title}
+      on.input={workspace.change(it => it.title = copy value, field: :title)}
+    />
     <div class="actions">
       <button
         class="ghost icon"

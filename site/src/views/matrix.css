@@ -11,13 +11,12 @@
   --names: 11rem;
   --head: 6.5rem;
   --rail: 5.5rem;
-  --room: min(100cqw - var(--names) - var(--rail) - 1rem, 100cqh - var(--head) - 0.75rem);
+  --room: min(100cqw - var(--names) - var(--rail) - 1rem, 100cqh - var(--head) - 2.5rem);
   --cell: clamp(22px, round(down, var(--room) / var(--count), 1px), 52px);
   --side: calc(var(--cell) * var(--count));
   display: grid;
-  grid-template: var(--head) var(--side) / var(--names) var(--side) var(--rail);
+  grid-template: var(--head) var(--side) 2.25rem / var(--names) var(--side) var(--rail);
   margin: auto;
-  padding-bottom: 0.5rem;
   font-size: 0.85rem;
 }
 
@@ -68,6 +67,8 @@
   gap: 0.4rem;
   width: 100%;
   height: var(--cell);
+  min-height: 0;
+  font: inherit;
   padding-inline: 0.5rem;
   translate: 0 calc(var(--place) * var(--cell));
 }
@@ -78,7 +79,7 @@
   white-space: nowrap;
 }
 
-.current { color: var(--forward); font-weight: 700 }
+.row-name.current, .column-name.current { color: var(--forward); font-weight: 700 }
 
 .row-name small {
   flex: none;
@@ -108,3 +109,16 @@
   border-radius: 0 4px 4px 0;
   opacity: 0.6;
 }
+
+.add { place-self: center end; color: var(--muted-foreground) }
+
+.no-tasks {
+  display: grid;
+  place-content: center;
+  justify-items: center;
+  gap: 0.75rem;
+  padding: 2rem;
+  text-align: center;
+}
+
+.no-tasks h2, .no-tasks p { margin: 0 }

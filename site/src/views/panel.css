@@ -11,7 +11,7 @@ aside {
   position: relative;
   display: grid;
   grid-template-columns: minmax(0, 1fr);
-  align-content: start;
+  grid-auto-rows: max-content;
   flex: 1;
   gap: 1.1rem;
   margin: 0;

@@ -2,6 +2,7 @@
 import widgets/tabs
 import ../state/panel_tabs { Tab }
 import ./assumptions { Assumptions }
+import ./tasks { Tasks }
 import ./work_order { WorkOrder }
 
 pub view Panel() {
@@ -20,6 +21,7 @@ pub view Panel() {
       match panel_tabs.current {
         :assumptions => <Assumptions/>
         :work_order => <WorkOrder/>
+        :tasks => <Tasks/>
       }
     </tabs.Panel>
   </aside>

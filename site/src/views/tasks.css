@@ -1,0 +1,30 @@
+form {
+  display: grid;
+  grid-template-columns: minmax(0, 1fr) auto;
+  align-items: start;
+  gap: 0.5rem;
+}
+
+form p { grid-column: 1 / -1; color: var(--backward-text) }
+p { margin: 0 }
+textarea { min-height: 0; max-height: 12lh; resize: none }
+
+.task {
+  display: flex;
+  align-items: center;
+  flex: 1;
+  gap: 0.4rem;
+  min-width: 0;
+}
+
+.task small {
+  flex: none;
+  width: 1.2rem;
+  color: var(--muted-foreground);
+  text-align: end;
+}
+
+.task input { flex: 1; min-width: 0 }
+
+.task-list { gap: 0.25rem }
+.task-list > :global(li) { padding-block: 0 }
