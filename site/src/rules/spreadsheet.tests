@@ -1,0 +1,51 @@
+import ./examples { Example }
+import ./helpers { sketch }
+import ./plan { untangle }
+
+fn links_by_name(project: Project) -> List<Text> {
+  project.links
+    .map(
+      (
+        cell,
+        link,
+      ) => "{project.name_of(cell.task)} < {project.name_of(cell.source)}: {link.strength.name}"
+    )
+    .sorted()
+}
+
+fn refusal(text: Str) -> Text {
+  _ = read(text) catch error { return error.reason }
+  "It was read."
+}
+
+test "rows and columns are written in the same order" {
+  expect write(sketch([".w.", "..s", "m.."]), [2, 0, 1])
+    == "\u{feff}Sketch,C,A,B\r\nC,,2,\r\nA,,,1\r\nB,3,,\r\n"
+}
+
+test "an untangled grid reads back with the same links, whatever its tasks are called" {
+  var project = Example.all[each(0..2)].project()
+  project.rename_task(2, each("=SUM(A1)", "Walls, \"inner\"", "a;b;c", "Façade", "7"))
+  again = read(write(project, untangle(project).order))
+  expect again.title == project.title and again.size() == project.size()
+  expect links_by_name(again) == links_by_name(project)
+}
+
+test "a grid that was made by hand is understood" {
+  project = read(";1;2;3;\nBase;-;0\nWalls; X ;-\nRoof;weak;3;-;\n;;;;\n")
+  expect links_by_name(project)
+    == ["Roof < Base: weak", "Roof < Walls: strong", "Walls < Base: medium"]
+}
+
+test "a grid that could be misread is refused, with the reason" {
+  expect refusal("") == "It needs a row of headings, and then a row for each task."
+  expect refusal(",B,A\nA,1,\nB,,").ends_with("column 2 should be “A”.")
+  expect refusal(",A\nA,\nB,1").ends_with("column 3 should be “B”.")
+  expect refusal(",A,B\nA,,1") == "The column “B” has no row."
+  expect refusal(",A,B\nA,,9\nB,,").starts_with("The row “A” has “9”")
+  expect refusal(",A,B\nA,,,1\nB,,") == "The row “A” has more cells than there are tasks."
+  expect refusal(",A\n\"A,").starts_with("It isn't a CSV file")
+  expect refusal(",A\n" + "A,\n".repeat(81)) == "It has more than 80 tasks."
+}
+
+test "no text makes the reader panic" (text: Text) { _ = refusal(text) }
