@@ -23,15 +23,17 @@ pub data Cell { task: Int, source: Int }
 
 pub data Task { key id: Int, name: Text }
 
-pub fn Task.label(self) -> Text {
-  name = unicode.trim(@name)
-  if name.is_empty() { "Unnamed task" } else { name }
+pub fn Task.label(self) -> Text { trimmed_or(@name, "Unnamed task") }
+
+fn trimmed_or(text: Str, fallback: Str) -> Text {
+  trimmed = unicode.trim(text)
+  if trimmed.is_empty() { fallback } else { trimmed }
 }
 
 pub type Project {
-  pub title: Text = "",
-  pub readonly tasks: List<Task> = [],
-  pub readonly links: Map<Cell, Link> = Map(),
+  pub title: Text,
+  pub readonly tasks: List<Task>,
+  pub readonly links: Map<Cell, Link>,
 } where tasks.size <= max_tasks
   // No two tasks have the same id.
   claim every later in 0..@tasks.size {
@@ -49,7 +51,9 @@ fn is_in_grid(tasks: [Task], cell: Cell) -> Bool {
     and tasks.any(task => task.id == cell.source)
 }
 
-pub fn Project.new(title: Str = "") -> Project { Project { title } }
+pub fn Project.new(title: Str = "") -> Project { Project { title, tasks: [], links: Map() } }
+
+pub fn Project.label(self) -> Text { trimmed_or(@title, "Untitled project") }
 
 pub fn Project.size(self) -> Size { @tasks.size }
 

@@ -2,6 +2,7 @@
 import icons { Icon }
 import ../state/commands
 import ../state/workspace
+import ./project_menu { ProjectMenu }
 
 pub view Header() {
   <header>
@@ -15,6 +16,7 @@ pub view Header() {
       on.input={workspace.change(it => it.title = copy value, field: :title)}
     />
     <div class="actions">
+      <ProjectMenu/>
       <button
         class="ghost icon"
         aria-label="Undo"

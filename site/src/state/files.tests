@@ -1,0 +1,71 @@
+import test_tabs { BrowserTab, css, open_tab, wait }
+import ../helpers { drawn_links, open_sketch }
+
+with test_tabs
+
+fn choose(tab: BrowserTab, name: Str, contents: [u8]) {
+  tab.add_file(name, "text/plain", contents)
+  tab.type(css("input[type=file]"), name)
+  wait(1s)
+}
+
+test "an untouched example is replaced without a question" {
+  tab = open_tab("/")
+  tab.click("New")
+  tab.click("Example: Electric cargo bike")
+  expect tab.value("Project title") == "Electric cargo bike" and tab.count(css(".row-name")) == 12
+  tab.click("New")
+  tab.click("Blank project")
+  expect tab.count(css(".row-name")) == 0 and tab.is_focused("New tasks")
+}
+
+test "one's own work is replaced only on a yes, and Undo brings it back" {
+  tab = open_sketch([".s", "w."])
+  for answer in ["Cancel", "Replace"] {
+    expect tab.count(css(".link")) == 2
+    tab.click("New")
+    tab.click("Blank project")
+    tab.click(answer)
+  }
+
+  expect tab.count(css(".link")) == 0 and tab.is_focused("New tasks")
+  tab.click("Undo")
+  expect tab.count(css(".link")) == 2
+}
+
+test "a downloaded project opens in another browser, with its assumptions" {
+  tab = open_sketch([".s", "w."])
+  tab.type("What B assumes about A", "Two doors")
+  tab.click("Agreed: B without A")
+  tab.click("Download")
+  tab.click("Whole project (JSON)")
+  file = tab.downloads()[0]
+  expect file.name == "Sketch.json"
+
+  other = open_tab("/", browser: "client")
+  choose(other, file.name, file.body)
+  expect other.value("What B assumes about A") == "Two doors" and other.is_visible("1 of 1 agreed")
+}
+
+test "the grid is downloaded in the order that's shown, and opens with the same links" {
+  tab = open_sketch([".s", ".."])
+  tab.click("Download")
+  tab.click("Just the grid (CSV)")
+  file = tab.downloads()[0]
+  expect file.text().ends_with("Sketch,B,A\r\nB,,\r\nA,3,\r\n")
+
+  other = open_tab("/", browser: "client")
+  choose(other, file.name, file.body)
+  expect drawn_links(other, ".strong") == ["A < B"]
+}
+
+test "a file that can't be read is explained, and changes nothing" {
+  tab = open_tab("/")
+  choose(tab, "other.json", `{"name": "something else"}`.bytes)
+  expect tab.has_text(css(".toast"), "other.json wasn't opened. It isn't a project file")
+  choose(tab, "grid.xlsx", [0x50, 0x4b, 0xff, 0xfe])
+  expect tab.has_text(css(".toast"), "a CSV file in UTF-8")
+  choose(tab, "grid.csv", ",A,B\nA,,9\nB,,".bytes)
+  expect tab.has_text(css(".toast"), "The row “A” has “9”")
+  expect tab.value("Project title") == "Lakeside library" and tab.is_disabled("Undo")
+}
