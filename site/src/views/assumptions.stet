@@ -4,7 +4,7 @@ import widgets/toasts
 import ../rules/marks { Mark }
 import ../rules/outline { Loop, loops_of }
 import ../rules/project { Answer, Cell }
-import ../rules/rework { rework }
+import ../rules/brief { risk }
 import ../state/cursor
 import ../state/workspace
 
@@ -40,7 +40,6 @@ view LoopSection(own: Loop) {
 view Card(mark: Mark) {
   live task_name = workspace.project.name_of(mark.cell.task)
   live source_name = workspace.project.name_of(mark.cell.source)
-  live at_risk = rework(workspace.plan, mark).at_risk.map(id => workspace.project.name_of(id))
 
   <li
     class="assumption {mark.link.answer.name}"
@@ -71,7 +70,7 @@ view Card(mark: Mark) {
       value={mark.link.wording}
       on.input={workspace.set_wording(mark.cell, value)}
     ></textarea>
-    <p class="risk">"If it's wrong, revisit {@at_risk.join(", ")}."</p>
+    <p class="risk">{risk(workspace.project, workspace.plan, mark)}</p>
     <Answers cell={mark.cell} answer={mark.link.answer}/>
   </li>
 }

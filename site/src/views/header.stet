@@ -2,9 +2,12 @@
 import icons { Icon }
 import ../state/commands
 import ../state/workspace
+import ./client_brief { ClientBrief }
 import ./project_menu { ProjectMenu }
 
 pub view Header() {
+  var is_brief_open = false
+
   <header>
     <Logo/>
     <h1>"Rework Loop Matrix"</h1>
@@ -43,8 +46,17 @@ pub view Header() {
       >
         <Icon name={icons.circle_question_mark}/>
       </button>
+      <button
+        class="primary"
+        aria-label="Brief for the client"
+        disabled={workspace.project.size() == 0}
+        on.click={@is_brief_open = true}
+      >
+        <Icon name={icons.file_text}/><span class="wide-only">"Brief for the client"</span>
+      </button>
     </div>
   </header>
+  if @is_brief_open { <ClientBrief on.close={@is_brief_open = false}/> }
 }
 
 view Logo() {

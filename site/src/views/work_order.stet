@@ -1,4 +1,5 @@
 // The staged work order.
+import ../rules/brief { work_order_note }
 import ../rules/outline { Loop, assumed_at, loop_at, stages_of }
 import ../rules/project { Cell }
 import ../state/cursor
@@ -9,10 +10,7 @@ pub view WorkOrder() {
     <p class="empty">"Add some tasks, and their order will appear here."</p>
     return
   }
-  <p class="muted">
-    "What's in one stage can go on side by side. Work through a loop from the top, and check its "
-    "assumptions before moving on."
-  </p>
+  <p class="muted">{work_order_note}</p>
   <ol class="work-order">
     for stage in stages_of(workspace.plan) {
       <li class="work-stage">
