@@ -11,3 +11,8 @@ main {
   min-width: 0;
   min-height: 0;
 }
+
+/* On a narrow screen the panel goes under the grid, and the whole page scrolls. */
+@media (width < 960px) {
+  .app { display: block; height: auto; min-height: 100dvh }
+}

@@ -64,10 +64,10 @@
   animation: appear var(--slide);
 }
 
-/* No link lies above a box, so its name can go there without hiding one. */
+/* No link lies above a box or to its right, so its name can go there without hiding one. */
 .box span {
   position: absolute;
-  right: 0;
+  left: 0;
   bottom: 100%;
   padding: 0 0.35rem;
   border-radius: 4px 4px 0 0;
@@ -77,6 +77,8 @@
   font-weight: 600;
   white-space: nowrap;
 }
+
+.box.topmost span { inset: 0 auto auto 100%; border-radius: 0 4px 4px 0 }
 
 @keyframes appear {
   from, 60% { opacity: 0 }

@@ -88,6 +88,7 @@ view Boxes() {
   for it in loops_of(workspace.plan) key it.number {
     <div
       class="box"
+      class.topmost={it.group.start == 0}
       data-hue={it.hue()}
       style.--row={it.group.start}
       style.--column={it.group.start}

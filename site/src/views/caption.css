@@ -33,3 +33,7 @@ b { color: var(--foreground); font-weight: 600 }
   margin: 0;
   white-space: nowrap;
 }
+
+@media (width < 600px) {
+  .caption { flex-direction: column; align-items: start; gap: 0; height: 5.5rem; padding: 0.5rem 0.75rem 0.75rem }
+}

@@ -43,5 +43,6 @@ view AboutLink(cell: Cell) {
   if mark is some(found) {
     direction = if found.is_backward() { "points backward" } else { "flows forward" }
     " This {found.link.strength.name} link {direction}."
+    if found.link.answer == :refused { " Its ring means that it can't be assumed." }
   }
 }

@@ -25,3 +25,14 @@ h1 {
 }
 
 input { flex: 0 1 22rem; min-width: 0; font-size: 1.05rem; text-overflow: ellipsis }
+
+@media (width < 960px) {
+  header { flex-wrap: wrap; gap: 0.25rem 0.6rem; padding-inline: 0.75rem }
+  input { flex: 1 1 7rem; width: 0 }
+  .actions { justify-content: end; width: 100% }
+}
+
+@media (width < 600px) {
+  h1 { font-size: 1.05rem }
+  .actions { justify-content: space-between; gap: 0 }
+}

@@ -122,3 +122,14 @@
 }
 
 .no-tasks h2, .no-tasks p { margin: 0 }
+
+@media (width < 960px) {
+  .sheet { container-type: inline-size; flex: none; max-height: 85dvh }
+  .matrix { --room: calc(100cqw - var(--names) - var(--rail) - 1rem) }
+}
+
+@media (width < 600px) {
+  .matrix { --names: 8.25rem; --rail: 4.75rem; font-size: 0.8rem }
+  .corner { font-size: 0.75rem }
+  .row-name { gap: 0.2rem; padding-inline: 0.25rem }
+}

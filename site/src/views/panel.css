@@ -20,3 +20,7 @@ aside {
 }
 
 .panel-tabs { flex: none; padding: 0.4rem 1.25rem 0 }
+
+@media (width < 960px) {
+  aside { min-height: 60dvh; border-top: 1px solid var(--rule); border-left: 0 }
+}

@@ -10,3 +10,9 @@ small {
   color: var(--backward-text);
   font-variant-numeric: tabular-nums;
 }
+
+@media (width < 600px) {
+  .toolbar { padding-inline: 0.75rem }
+  .segmented { display: flex; width: 100% }
+  .segmented button { flex: auto; padding-inline: 0.4rem }
+}
