@@ -12,6 +12,8 @@ main {
   min-height: 0;
 }
 
+.alert { margin: 0.75rem 1.25rem 0 }
+
 /* On a narrow screen the panel goes under the grid, and the whole page scrolls. */
 @media (width < 960px) {
   .app { display: block; height: auto; min-height: 100dvh }

@@ -4,6 +4,7 @@ import widgets/toasts
 import widgets/tooltips
 import ./views/panel { Panel }
 import ./state/commands
+import ./state/workspace
 import ./views/caption { Caption }
 import ./views/help { Help }
 import ./views/header { Header }
@@ -19,6 +20,9 @@ view Page() {
   >
     <Header/>
     <main>
+      if workspace.is_unreadable {
+        <p class="alert warning" role="alert">"The project that was saved here can't be read, so this is an example."</p>
+      }
       <Toolbar/>
       <Matrix/>
       <Caption/>

@@ -20,6 +20,7 @@ var last_field: Field? = none
 
 pub live project = @saved.value
 pub live plan = untangle(@project)
+pub live is_unreadable = @saved.is_unreadable
 pub live can_undo = @history.can_undo()
 pub live can_redo = @history.can_redo()
 

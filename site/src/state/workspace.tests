@@ -1,4 +1,4 @@
-import test_tabs { css, open_tab }
+import test_tabs { css, open_blank_tab, open_tab }
 import ../helpers { click_cell, drawn_links, open_sketch, rows }
 
 with test_tabs
@@ -29,4 +29,13 @@ test "when the browser can't save, the page says so and goes on working" {
   click_cell(tab, 2, 0)
   expect drawn_links(tab) == ["B < A", "C < A"]
   expect tab.screen().contains("save")
+}
+
+test "a saved project that's damaged is reported, and its text is kept" {
+  tab = open_blank_tab()
+  tab.store(:local, "project", `{"title":"Shed"`)
+  tab.visit("/")
+  expect tab.has_text(css(".alert"), "can't be read")
+  tab.type("Project title", "Barn")
+  expect tab.count(css(".alert")) == 0 and tab.stored(:local, "project.unread") == `{"title":"Shed"`
 }
