@@ -21,7 +21,9 @@ view Page() {
     <Header/>
     <main>
       if workspace.is_unreadable {
-        <p class="alert warning" role="alert">"The project that was saved here can't be read, so this is an example."</p>
+        <p class="alert warning" role="alert">
+          "The project that was saved here can't be read, so this is an example."
+        </p>
       }
       <Toolbar/>
       <Matrix/>

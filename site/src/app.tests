@@ -1,5 +1,5 @@
 import json
-import test_tabs { BrowserTab, css, open_blank_tab, open_tab, wait }
+import test_tabs { BrowserTab, css, open_blank_tab, open_tab }
 import ./rules/helpers { tangle }
 
 with test_tabs
@@ -27,4 +27,10 @@ test "the largest project can be typed in" {
   tab = open_tangle(80, 6)
   tab.type("Project title", "A very long title for it")
   expect tab.count(css(".diagonal")) == 80
+}
+
+test "clicking, typing and reloading at random never breaks the page" {
+  set_time_limit(180s)
+  tab = open_tangle(6, 35)
+  tab.run_random_steps(80)
 }

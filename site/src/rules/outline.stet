@@ -44,3 +44,8 @@ pub fn stages_of(plan: Plan) -> List<Stage> {
 pub fn assumed_at(project: Project, plan: Plan, place: Size) -> List<Text> {
   plan.assumptions.filter(mark => mark.row == place).map(mark => project.name_of(mark.cell.source))
 }
+
+test "loops are lettered past Z" {
+  group = Group { start: 0, end: 2, stage: 1 }
+  expect [0, 25, 26, 39].map(number => Loop { number, group }.letter()) == ["A", "Z", "AA", "AN"]
+}

@@ -1,4 +1,5 @@
 import ./helpers { sketch, tangle }
+import ./project { Strength }
 
 // Such as "1:B 2:CA", where the tasks that share a box are written together after their stage.
 fn outline(project: Project) -> Text {
@@ -97,4 +98,39 @@ test "the boxes and the assumptions match a plain model" {
 
   expect plan.assumptions.map(mark => mark.cell) == backward
   expect plan.marks.size == project.links.size
+}
+
+test "a large loop keeps every refused link, so long as those don't form a circle themselves" {
+  var project = tangle(24, 25, u16(each(0..6)))
+  for cell in project.links.keys() {
+    project.set_answer(cell, if cell.task < cell.source { :refused } else { :open })
+  }
+
+  plan = untangle(project)
+  expect plan.groups.any(group => group.end - group.start > 12)
+  expect plan.assumptions.all(mark => mark.link.answer == :open)
+}
+
+test "any painting gets a plan, with each task as early as it can be" (
+  strokes: List<(u8, u8, Strength?)>,
+) {
+  var project = sketch(["", "", "", "", "", "", ""])
+  for (task, source, strength) in strokes {
+    project.paint(project.cell(task % 7, source % 7), strength)
+  }
+
+  plan = untangle(project)
+  for group in plan.groups {
+    sources = plan.marks.filter(mark => group.holds(mark.row) and not group.holds(mark.column))
+    earlier = plan.groups.filter(other => sources.any(mark => other.holds(mark.column)))
+    expect group.stage == (earlier.map(other => other.stage).max() else 0) + 1
+  }
+}
+
+test "the longest chain, and the fullest grid, both get a plan" {
+  set_time_limit(120s)
+  var chain = tangle(80, 0, 0)
+  for task in 1..80 { chain.paint(chain.cell(task - 1, task), :weak) }
+  expect untangle(chain).groups.last()?.stage == 80
+  expect untangle(tangle(80, 100, 0)).assumptions.size == 80 * 79 / 2
 }
