@@ -140,9 +140,12 @@ view AllowAgain(cell: Cell) {
 fn rule_out(cell: Cell) {
   before = workspace.plan.assumptions.map(mark => mark.cell)
   workspace.set_answer(cell, :refused)
-  added = workspace.plan.assumptions.filter(mark => not before.has(mark.cell))
-  if added.is_empty() { return }
-  toasts.show("To assume instead: {added.map(mark => describe(mark.cell)).join("; ")}.")
+  added = workspace.plan.assumptions.filter(mark => mark.cell == cell or not before.has(mark.cell))
+  if added.any(mark => mark.link.answer == :refused) {
+    toasts.show("No order was found that keeps every link you've ruled out.", kind: :warning)
+  } else if not added.is_empty() {
+    toasts.show("To assume instead: {added.map(mark => describe(mark.cell)).join("; ")}.")
+  }
 }
 
 fn describe(cell: Cell) -> Text {

@@ -74,6 +74,8 @@ test "a link that was ruled out but still points backward stays in the list, wit
   expect tab.count(css(".alert")) == 0
   tab.click("Can't assume: B without A")
   expect cards(tab) == ["A starts without B"] and tab.has_text(css(".alert"), "no better order")
+  expect tab.has_text(css(".toast"), "No order was found")
+  expect not tab.has_text(css(".toast"), "instead: A without B")
   expect drawn_links(tab, ".backward") == ["A < B"]
 }
 
