@@ -67,9 +67,9 @@
 /* No link lies above a box or to its right, so its name can go there without hiding one. */
 .box span {
   position: absolute;
-  left: 0;
+  right: 0;
   bottom: 100%;
-  padding: 0 0.35rem;
+  padding: 0 0.25rem;
   border-radius: 4px 4px 0 0;
   background: var(--hue);
   color: var(--paper);

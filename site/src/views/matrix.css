@@ -121,7 +121,8 @@
   text-align: center;
 }
 
-.no-tasks h2, .no-tasks p { margin: 0 }
+.no-tasks h2 { margin: 0; font-family: var(--font-heading); font-size: 1.8rem }
+.no-tasks p { margin: 0; color: var(--muted-foreground) }
 
 @media (width < 960px) {
   .sheet { container-type: inline-size; flex: none; max-height: 85dvh }

@@ -14,8 +14,8 @@ pub view Matrix() {
     } else {
       <div class="matrix" style.--count={workspace.project.size()}>
         <div class="corner">
-          <span>"…needs results from →"</span>
-          <span>"This task… ↓"</span>
+          <span>"Each task below needs"</span>
+          <span>"results from these →"</span>
         </div>
         <ColumnNames/>
         <RowNames/>

@@ -7,6 +7,7 @@ form {
 
 form p { grid-column: 1 / -1; color: var(--backward-text) }
 p { margin: 0 }
+form button { align-self: stretch; height: auto; max-height: 2.6rem }
 textarea { min-height: 0; max-height: 12lh; resize: none }
 
 .task {
