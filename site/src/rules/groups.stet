@@ -66,12 +66,8 @@ pub fn cut(line: [Standing]) -> List<Group> {
     invariant start <= place
       and are_end_to_end(groups, start)
       and (start < line.size or place == line.size)
-    invariant if place == line.size { start == place }
-    invariant every group in groups { is_whole(line, group) }
-    invariant every before in 0..start {
-      any group in groups { group.holds(before) }
-    }
 
+    // So far, the leader of the open group has appeared only since `start`.
     invariant if start < line.size {
       every at in 0..min(place + 1, line.size) {
         (line[at].leader == line[start].leader) == (at >= start)

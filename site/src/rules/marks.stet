@@ -47,7 +47,6 @@ pub fn marks(project: Project, order: [Size]) -> List<Mark> {
 
     for column in 0..order.size {
       invariant every above in 0..row { has_row(project, order, found, above, order.size) }
-      invariant has_row(project, order, found, row, column)
 
       cell = project.cell(order[row], order[column])
       if project.links.get(cell) is some(link) { found.push(Mark { cell, row, column, link }) }

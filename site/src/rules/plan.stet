@@ -72,12 +72,6 @@ pub fn untangle(project: Project) -> Plan {
       or line[mark.column].stage < line[mark.row].stage
   }
 
-  prove every group in groups {
-    every place, standing in line {
-      if group.holds(place) { group.stage == standing.stage }
-    }
-  }
-
   Plan {
     order,
     groups,

@@ -43,6 +43,7 @@ proof fn covers_every_chain(reach: Relation, needs: Relation) {
       if reaches(needs, a, b) { reach.has(a, b) }
     }
   } by {
+    // The relation holds along a chain of any length, by induction on its first link.
     prove every chain: Chain {
       if leads(needs, chain, a, b) { reach.has(a, b) }
     } by {
