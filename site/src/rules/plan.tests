@@ -49,6 +49,11 @@ test "two weak links are assumed in place of one medium link" {
   expect assumed(project) == ["B?C", "B?D"]
 }
 
+test "two medium links are assumed in place of one strong link, but four aren't" {
+  expect assumed(sketch([".s..", "..mm", "s...", "s..."])) == ["B?C", "B?D"]
+  expect assumed(sketch([".s....", "..mmmm", "s.....", "s.....", "s.....", "s....."])) == ["A?B"]
+}
+
 test "a refused link is kept, even at the price of a strong one" {
   var project = sketch([".w", "s."])
   project.set_answer(project.cell(0, 1), :refused)

@@ -33,6 +33,7 @@ test "an agreed assumption is counted, turns green, and can't be reworded until 
   tab = open_sketch([".ww", "s..", "s.."])
   tab.click("Agreed: A without C")
   expect tab.is_visible("1 of 2 agreed")
+  expect ["value", "max"].map(name => tab.attribute(css("progress"), name) else "") == ["1", "2"]
   expect drawn_links(tab, "[data-answer=agreed]") == ["A < C"]
   expect tab.attribute("What A assumes about C", "readonly") is not none
   tab.click("Agreed: A without C")

@@ -1,5 +1,5 @@
 import test_tabs { css, open_tab }
-import ../helpers { columns, drawn_links, rows, rows_under }
+import ../helpers { columns, drawn_links, open_sketch, rows, rows_under }
 
 with test_tabs
 
@@ -48,4 +48,22 @@ test "the switch counts the backward links in each order" {
     == ["As listed 21 backward", "Untangled 5 backward"]
   tab.click(css("#as-listed"))
   expect tab.count(css(".link .backward")) == 21
+}
+
+test "a task keeps its number, and its loop's color, on the diagonal" {
+  tab = open_sketch(["..s..", "...sw", ".....", ".s...", ".s..."])
+  expect rows(tab) == ["B", "D", "E", "C", "A"]
+  expect tab.texts(css(".row-name small")) == ["1", "2", "3", "4", "5"]
+  expect tab.texts(css(".diagonal")) == ["1", "2", "3", "4", "5"]
+  expect rows_under(tab, css(".diagonal")) == ["A", "B", "C", "D", "E"]
+  expect tab.texts(css(".diagonal[data-hue='0']")) == ["2", "4", "5"]
+  expect tab.texts(css(".stage")) == ["Stage 1", "Stage 2"]
+}
+
+test "each box is a square on the diagonal" {
+  tab = open_tab("/")
+  board = tab.bounding_box(css(".board"))
+  for box in tab.bounding_boxes(css(".box")) {
+    expect box.width == box.height and box.x - board.x == box.y - board.y
+  }
 }
