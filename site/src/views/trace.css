@@ -16,7 +16,7 @@ polygon {
 }
 
 @media (prefers-reduced-motion: no-preference) {
-  polygon { animation: flow 500ms linear infinite }
+  polygon { animation: flow 500ms linear 12 }
 }
 
 @keyframes flow {
