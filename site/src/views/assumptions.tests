@@ -1,5 +1,5 @@
 import test_tabs { BrowserTab, css, open_tab }
-import ../helpers { drawn_links, open_sketch, rows }
+import ../helpers { click_cell, drawn_links, open_sketch, rows }
 
 with test_tabs
 
@@ -39,6 +39,32 @@ test "an agreed assumption is counted, turns green, and can't be reworded until 
   tab.click("Agreed: A without C")
   expect tab.is_visible("0 of 2 agreed")
   expect tab.attribute("What A assumes about C", "readonly") is none
+}
+
+test "repainting an agreed link of a large loop leaves the list and the rows as they were" {
+  tab = open_sketch([
+    "............w",
+    "m............",
+    ".m.......w...",
+    "..m..........",
+    "...m.........",
+    "....m........",
+    ".....m.......",
+    "......m......",
+    ".......m.....",
+    "........m....",
+    ".........m...",
+    "..........m..",
+    "...........m.",
+  ])
+  tab.click("Agreed: A without M")
+  tab.click("Agreed: C without J")
+  tab.click("Strong")
+  click_cell(tab, 2, 9)
+  expect cards(tab) == ["A starts without M", "C starts without J"]
+  expect tab.texts(css(".strength")) == ["Weak", "Strong"]
+  expect tab.is_visible("2 of 2 agreed")
+  expect rows(tab).join("") == "ABCDEFGHIJKLM"
 }
 
 test "wording is saved as it's typed, and each field's typing is one step to undo" {
