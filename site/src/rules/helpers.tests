@@ -30,3 +30,17 @@ pub fn tangle(size: Size, percent: Int, seed: u16) -> Project {
 
   project
 }
+
+// A plain search by ids, which shares nothing with the closure.
+pub fn depends_on(project: Project, task: Int, source: Int) -> Bool {
+  var seen: List<Int> = [task], next = 0
+  while next < seen.size {
+    for cell, _ in project.links {
+      if cell.task == seen[next] and not seen.has(cell.source) { seen.push(cell.source) }
+    }
+
+    next += 1
+  }
+
+  seen.has(source)
+}

@@ -2,7 +2,7 @@
 import ./groups { Group, Standing, are_end_to_end, cut, line_up }
 import ./marks { Mark, is_faithful, is_order_of, marks }
 import ./project { Cell, Project }
-import ./ranks { ranks }
+import ./ranks { ranks, unagreed_needs_of }
 import ./reach { Relation, closure, reaches }
 import ./stages { leaders, stages }
 
@@ -47,6 +47,13 @@ pub fn untangle(project: Project) -> Plan {
   // The client is never asked to assume something that could simply have been waited for.
   claim every mark in result.assumptions {
     reach_each_other(project, result.order[mark.row], result.order[mark.column])
+  }
+
+  // Nor are they asked about a link when every circle through it has an agreed one: its source
+  // leads back to its task by links that aren't agreed.
+  claim every mark in result.assumptions {
+    mark.link.answer == :agreed
+      or reaches(unagreed_needs_of(project), result.order[mark.column], result.order[mark.row])
   }
 
   // Nobody is told to start before what they need from outside their own box is finished.

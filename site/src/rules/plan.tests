@@ -1,4 +1,4 @@
-import ./helpers { sketch, tangle }
+import ./helpers { depends_on, sketch, tangle }
 import ./project { Strength }
 
 // Such as "1:B 2:CA", where the tasks that share a box are written together after their stage.
@@ -13,20 +13,6 @@ fn assumed(project: Project) -> List<Text> {
   plan = untangle(project)
   names = plan.order.map(task => project.tasks[task].name)
   plan.assumptions.map(mark => "{names[mark.row]}?{names[mark.column]}")
-}
-
-// A plain search by ids, which shares nothing with the closure.
-fn depends_on(project: Project, task: Int, source: Int) -> Bool {
-  var seen: List<Int> = [task], next = 0
-  while next < seen.size {
-    for cell, _ in project.links {
-      if cell.task == seen[next] and not seen.has(cell.source) { seen.push(cell.source) }
-    }
-
-    next += 1
-  }
-
-  seen.has(source)
 }
 
 expect outline(sketch([])) == ""

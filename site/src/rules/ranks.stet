@@ -1,6 +1,23 @@
 // What it costs to replace a link with an assumption, and so which task of a box goes first.
-import ./project { Link, Project }
+import ./project { Cell, Link, Project }
+import ./reach { Relation }
 import ./sequence { Costs, best_order, indexes }
+
+// Which task needs which by a link that isn't agreed, whether it's open or ruled out.
+pub fn unagreed_needs_of(project: Project) -> Relation {
+  claim result.size() == project.size()
+  claim every a, task in project.tasks {
+    every b, source in project.tasks {
+      result.has(a, b)
+        == (project.links.get(Cell { task: task.id, source: source.id })?.answer
+          is some(:open | :refused))
+    }
+  }
+
+  Relation.of(project.size(), (task, source) => {
+    project.links.get(project.cell(task, source)) is some(link) and link.answer != :agreed
+  })
+}
 
 // Each task's position within its own box.
 pub fn ranks(project: Project, leader_of: [Size]) -> List<Size> {

@@ -1,5 +1,8 @@
 // How the client's answers decide the plan.
+import random
+import ./helpers { depends_on, tangle }
 import ./plan { untangle }
+import ./rework { rework }
 import ./project { Answer, Cell, Strength }
 
 // The tasks are T1, T2 and so on, and each one's number is its id.
@@ -74,4 +77,87 @@ test "eleven agreed links stay, where one weak link would do instead" {
   sources = [1, 3, 4, 5, 6, 7, 8, 9, 10, 11, 12]
   expect listed(project) == sources.map(source => (2, source, Answer.agreed))
   expect row_ids(project) == [2, 1, 3, 4, 5, 6, 7, 8, 9, 10, 11, 12]
+}
+
+// A tangle in which `agreed` and `refused` percent of the links have those answers.
+fn answered(size: Size, seed: u16, agreed: Int = 0, refused: Int = 0) -> Project {
+  var project = tangle(size, 6 + 200 / size, seed), rng = random.new(Int(seed) + 1)
+  for cell in project.links.keys() {
+    roll = rng.below(100)
+    project.set_answer(
+      cell,
+      if roll < agreed { :agreed } else if roll < agreed + refused { :refused } else { :open },
+    )
+  }
+
+  project
+}
+
+fn with_only(take project: Project, answers: [Answer]) -> Project {
+  for cell, link in copy project.links {
+    if not answers.has(link.answer) { project.paint(cell, none) }
+  }
+
+  project
+}
+
+test "whatever the answers, each assumption is needed, and the boxes and stages stay" (seed: u16) {
+  set_time_limit(120s)
+  for (size, agreed, refused) in [(7, 30, 20), (13, 20, 0), (16, 60, 30), (28, 35, 15)] {
+    project = answered(size, seed, agreed: agreed, refused: refused)
+    plan = untangle(project)
+    expect plan.groups == untangle(answered(size, seed)).groups
+
+    (unagreed, ruled_out) = (with_only(project, [:open, :refused]), with_only(project, [:refused]))
+    is_avoidable =
+      ruled_out.links.all((cell, _) => not depends_on(ruled_out, cell.source, cell.task))
+    for mark in plan.assumptions {
+      expect mark.link.answer == :agreed or depends_on(unagreed, mark.cell.source, mark.cell.task)
+      expect rework(plan, mark).circle.last() == mark.cell.source
+      expect not (is_avoidable and mark.link.answer == :refused)
+    }
+  }
+}
+
+type Edit = repaint(u8, Strength) | erase(u8) | move(u8, u8) | add_forward(u8, u8, Strength)
+type Edits = List<Edit> where 1 <= it.size <= 4
+
+test "once all is agreed, edits that close no new circle leave nothing to confirm" (
+  seed: u16,
+  edits: Edits,
+) {
+  set_time_limit(120s)
+  size = 8 + seed % 25
+  var project = answered(size, seed)
+  agree_to_all(edit project)
+  (cells, ids) = (project.links.keys(), row_ids(project))
+  agreed = with_only(project, [:agreed]).links.keys()
+  if agreed.is_empty() { return }
+
+  for change in edits {
+    match change {
+      :repaint(pick, strength) => {
+        cell = agreed[pick % agreed.size]
+        if project.links.has(cell) { project.paint(cell, strength) }
+      }
+      :erase(pick) => project.paint(cells[pick % cells.size], none)
+      :move(a, b) => project.move_task(ids[a % size], ids[b % size])
+      :add_forward(a, b, strength) =>
+        project.paint(need(ids[max(a % size, b % size)], ids[min(a % size, b % size)]), strength)
+    }
+
+    expect listed(project).filter(it => it.2 != :agreed) == []
+  }
+}
+
+test "in a large project, agreeing to the suggestions in any order moves no row" (seed: u16) {
+  set_time_limit(120s)
+  var project = answered(18, seed), rng = random.new(seed)
+  ids = row_ids(project)
+  var suggested = untangle(project).assumptions.map(mark => mark.cell)
+  rng.shuffle(edit suggested)
+  for cell in suggested {
+    project.set_answer(cell, :agreed)
+    expect row_ids(project) == ids
+  }
 }
