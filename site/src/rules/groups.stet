@@ -40,6 +40,12 @@ pub fn line_up(standings: [Standing]) -> List<Size> {
   }
 
   claim is_lined_up(result.map(task => standings[task]))
+  claim every later, second in result {
+    every first in result[..later] {
+      (a, b) = (standings[first], standings[second])
+      if a.stage == b.stage and a.leader == b.leader { a.rank <= b.rank }
+    }
+  }
 
   indexes(standings.size)
     .sorted_by(task => (standings[task].stage, standings[task].leader, standings[task].rank))

@@ -96,6 +96,9 @@ fn standings_of(project: Project) -> List<Standing> {
         and (if needs_of(project).has(a, b) {
           first.leader == second.leader or first.stage > second.stage
         })
+        and (if first.leader == second.leader and unagreed_needs_of(project).has(a, b) {
+          second.rank < first.rank or reaches(unagreed_needs_of(project), b, a)
+        })
     }
   }
 

@@ -1,6 +1,6 @@
 // What it costs to replace a link with an assumption, and so which task of a box goes first.
-import ./project { Cell, Link, Project }
-import ./reach { Relation }
+import ./project { Cell, Link, Project, max_tasks }
+import ./reach { Relation, reaches }
 import ./sequence { Costs, best_order, indexes }
 
 // Which task needs which by a link that isn't agreed, whether it's open or ruled out.
@@ -19,16 +19,45 @@ pub fn unagreed_needs_of(project: Project) -> Relation {
   })
 }
 
-// Each task's position within its own box.
+// Each task's position within its own box. It's after each source there that it needs by an
+// unagreed link, unless that link lies on a circle of them.
 pub fn ranks(project: Project, leader_of: [Size]) -> List<Size> {
+  proved require leader_of.size == project.size()
+  proved require every leader in leader_of { leader < leader_of.size }
   claim result.size == leader_of.size
+  claim every a in 0..leader_of.size {
+    every b in 0..leader_of.size {
+      if leader_of[a] == leader_of[b] and unagreed_needs_of(project).has(a, b) {
+        result[b] < result[a] or reaches(unagreed_needs_of(project), b, a)
+      }
+    }
+  }
 
+  unagreed = unagreed_needs_of(project)
   var rank_of = List.filled(leader_of.size, Size(0))
   for leader in 0..leader_of.size {
+    invariant every a in 0..leader_of.size {
+      every b in 0..leader_of.size {
+        if leader_of[a] == leader_of[b] and leader_of[a] < leader and unagreed.has(a, b) {
+          rank_of[b] < rank_of[a] or reaches(unagreed, b, a)
+        }
+      }
+    }
+
     members = indexes(leader_of.size).filter(task => leader_of[task] == leader)
     costs = costs_within(project, members, cost)
     undiscounted = costs_within(project, members, undiscounted_cost)
-    for rank, member in best_order(costs, undiscounted) { rank_of[members[member]] = rank }
+    order = best_order(costs, undiscounted, unagreed.among(members))
+    spec before = rank_of
+    for member, task in members {
+      invariant every other in 0..leader_of.size {
+        leader_of[other] == leader or rank_of[other] == before[other]
+      }
+
+      invariant every done in 0..member { order.get(rank_of[members[done]]) == done }
+
+      rank_of[task] = order.find(member) else panic("an order has every task of its box")
+    }
   }
 
   rank_of
@@ -41,9 +70,10 @@ fn costs_within(project: Project, members: [Size], price: fn(Link) -> Int) -> Co
   })
 }
 
-// An assumption that the client has agreed to is nearly free.
+// An assumption that the client has agreed to is nearly free: a full grid of them costs less than
+// one weak link that isn't agreed.
 fn cost(link: Link) -> Int {
-  if link.answer == :agreed { 1 } else { undiscounted_cost(link) }
+  if link.answer == :agreed { 1 } else { max_tasks * max_tasks * undiscounted_cost(link) }
 }
 
 // One that they've refused costs more than all the other links of a full grid together.

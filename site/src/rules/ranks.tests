@@ -79,6 +79,20 @@ test "eleven agreed links stay, where one weak link would do instead" {
   expect row_ids(project) == [2, 1, 3, 4, 5, 6, 7, 8, 9, 10, 11, 12]
 }
 
+test "the fullest grid keeps its 3,160 agreed links, though each is stronger than its opposite" {
+  set_time_limit(120s)
+  var project = numbered(80)
+  for task in 1..=80 {
+    for source in task + 1..=80 {
+      project.paint(need(source, task), :weak)
+      project.paint(need(task, source), :strong)
+      project.set_answer(need(task, source), :agreed)
+    }
+  }
+
+  expect listed(project).map(it => it.2) == List.filled(3160, Answer.agreed)
+}
+
 // A tangle in which `agreed` and `refused` percent of the links have those answers.
 fn answered(size: Size, seed: u16, agreed: Int = 0, refused: Int = 0) -> Project {
   var project = tangle(size, 6 + 200 / size, seed), rng = random.new(Int(seed) + 1)

@@ -18,6 +18,22 @@ pub fn Relation.size(self) -> Size { @rows.size }
 
 pub fn Relation.has(self, a: Size, b: Size) -> Bool { @rows[a][b] }
 
+// The part that's between these tasks, which are then known by their positions in `members`.
+pub fn Relation.among(self, members: [Size]) -> Relation {
+  require every task in members { task < @size() }
+  claim result.size() == members.size
+  claim every a, first in members {
+    every b, second in members {
+      result.has(a, b) == @has(first, second)
+        and if reaches(result, a, b) { reaches(self, first, second) }
+    }
+  }
+
+  within = Relation.of(members.size, (a, b) => @has(members[a], members[b]))
+  proof chains_carry_over(within, self, members)
+  within
+}
+
 pub spec data Chain { tasks: [Size] }
 
 // Whether the chain goes from one task to the other, with each task in it needing the next.

@@ -1,6 +1,7 @@
 // Chooses an order for the tasks of one box, so that its backward links cost as little as they can.
-// The plan's rules hold whatever order is chosen here, so this is only tested.
+// The search for a cheap order is only tested, since the plan's rules hold whatever it finds.
 import random
+import ./reach { Relation, chains_join_at, links_are_chains, reaches }
 
 // The exact search doubles in time with each task, and it runs after every stroke of the brush.
 pub const exact_limit = 12
@@ -28,11 +29,63 @@ fn Costs.of_going_first(self, task: Size, others: [Size]) -> Int {
   others.sum(source => @rows[task][source])
 }
 
+fn Costs.only(self, links: Relation) -> Costs {
+  Costs.of(@size(), (task, source) => if links.has(task, source) { @rows[task][source] } else { 0 })
+}
+
 // `undiscounted` is what the costs were before any assumption was agreed. A large box is searched
 // by those first, so that agreeing to an assumption doesn't send the search down another path.
-pub fn best_order(costs: Costs, undiscounted: Costs) -> List<Size> {
-  if costs.size() <= exact_limit { return exact_order(costs) }
-  polished(costs, polished(undiscounted, searched_order(undiscounted)))
+// A link of `unagreed` is left pointing backward only if it lies on a circle of such links.
+pub fn best_order(costs: Costs, undiscounted: Costs, unagreed: Relation) -> List<Size> {
+  claim every place, task in result {
+    every source in result[place + 1..] {
+      if task < unagreed.size() and source < unagreed.size() and unagreed.has(task, source) {
+        reaches(unagreed, source, task)
+      }
+    }
+  }
+
+  var order = if costs.size() <= exact_limit {
+    exact_order(costs)
+  } else {
+    polished(costs, polished(undiscounted, searched_order(undiscounted)))
+  }
+
+  // Polishing without the agreed links drops the assumptions that they make needless, and polishing
+  // with them again drops any of them that's now spare. This ends, since each round lowers the cost
+  // of the unagreed links, and no saving in agreed ones is worth raising that.
+  while indexes(order.size).any(at => assumes_needlessly(unagreed, order[at], order[at + 1..])) {
+    order = polished(costs, polished(costs.only(unagreed), order))
+  }
+
+  order
+}
+
+// Whether `task` has a link to a later task that doesn't follow from it by forward links, so that
+// it could wait for that one instead.
+fn assumes_needlessly(links: Relation, task: Size, later: [Size]) -> Bool {
+  claim result or every source in later {
+    if task < links.size() and source < links.size() and links.has(task, source) {
+      reaches(links, source, task)
+    }
+  }
+
+  proof links_are_chains(links)
+  var followers: List<Size> = [task]
+  for other in later {
+    invariant every follower in followers {
+      if task < links.size() and follower < links.size() { reaches(links, follower, task) }
+    }
+
+    if followers.first_where(follower => links.has(other, follower)) is some(via) {
+      proof chains_join_at(links, via)
+      followers.push(other)
+    } else if links.has(task, other) {
+      return true
+    }
+  }
+
+  false
 }
 
 // Of the cheapest orders, this is the one that's closest to how the tasks were listed. A set of

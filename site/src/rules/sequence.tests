@@ -7,6 +7,10 @@ fn drawn_costs(size: Size, seed: u16, percent: Int) -> Costs {
   })
 }
 
+fn unanswered_order(costs: Costs) -> List<Size> {
+  best_order(costs, costs, Relation.of(costs.size(), (a, b) => costs.rows[a][b] > 0))
+}
+
 fn plain_total(costs: Costs, order: [Size]) -> Int {
   var total = 0
   for later in 0..order.size {
@@ -30,7 +34,7 @@ test "a small box gets the first of its cheapest orders" {
   for seed in 0..60 {
     costs = drawn_costs(seed % 7, u16(seed), 50)
     orders = every_order(indexes(costs.size()))
-    expect orders.min_by(order => plain_total(costs, order)) == best_order(costs, costs)
+    expect orders.min_by(order => plain_total(costs, order)) == unanswered_order(costs)
   }
 }
 
@@ -43,7 +47,7 @@ test "the search for large boxes finds the cheapest order of these small ones" {
 
 test "a long circle is broken only at its weakest link" {
   costs = Costs.of(30, (a, b) => if b != (a + 1) % 30 { 0 } else if a == 17 { 1 } else { 3 })
-  order = best_order(costs, costs)
+  order = unanswered_order(costs)
   expect order.sorted() == indexes(30)
   expect plain_total(costs, order) == 1
 }

@@ -1,7 +1,7 @@
-// The lemmas that show that `closure` finds every chain of links, and nothing else.
+// The lemmas about chains of links. Most show that `closure` finds them all, and nothing else.
 part of reach
 
-proof fn links_are_chains(needs: Relation) {
+pub proof fn links_are_chains(needs: Relation) {
   claim every a in 0..needs.size() {
     every b in 0..needs.size() {
       if a == b or needs.has(a, b) { reaches(needs, a, b) }
@@ -11,7 +11,7 @@ proof fn links_are_chains(needs: Relation) {
   }
 }
 
-proof fn chains_join_at(needs: Relation, via: Size) {
+pub proof fn chains_join_at(needs: Relation, via: Size) {
   claim every a in 0..needs.size() {
     every b in 0..needs.size() {
       if reaches(needs, a, via) and reaches(needs, via, b) { reaches(needs, a, b) }
@@ -33,6 +33,25 @@ proof fn chains_join(needs: Relation, from: Size, via: Size, to: Size) {
     }
   } by {
     prove leads(needs, Chain { tasks: first.tasks + second.tasks[1..] }, from, to)
+  }
+}
+
+proof fn chains_carry_over(within: Relation, whole: Relation, members: [Size]) {
+  require within.size() == members.size and every task in members { task < whole.size() }
+  require every a, first in members {
+    every b, second in members { within.has(a, b) == whole.has(first, second) }
+  }
+
+  claim every a, first in members {
+    every b, second in members {
+      if reaches(within, a, b) { reaches(whole, first, second) }
+    }
+  } by {
+    prove every chain: Chain {
+      if leads(within, chain, a, b) { reaches(whole, first, second) }
+    } by {
+      prove leads(whole, Chain { tasks: chain.tasks.map(task => members[task]) }, first, second)
+    }
   }
 }
 
