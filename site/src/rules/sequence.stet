@@ -174,23 +174,30 @@ fn cheapest_place(costs: Costs, others: [Size], task: Size, current: Size) -> Si
 fn polished(costs: Costs, take order: List<Size>) -> List<Size> {
   loop {
     order = settled(costs, order)
-    cost = costs.total(order)
+    var has_moved = false
     for place in 0..order.size {
-      trial = postponed(costs, order, place)
-      if costs.total(trial) < costs.total(order) { order = trial }
+      order = postponed(costs, order, place) else continue
+      has_moved = true
     }
 
-    if costs.total(order) == cost { return order }
+    if not has_moved { return order }
   }
 }
 
-fn postponed(costs: Costs, order: [Size], place: Size) -> List<Size> {
-  var kept = order[..place].list(), late: List<Size> = [order[place]]
+// Putting a task off never turns a forward link backward, so the order is cheaper just when it
+// turns a backward one forward. Otherwise this is none.
+fn postponed(costs: Costs, order: [Size], place: Size) -> List<Size>? {
+  var kept = order[..place].list(), late: List<Size> = [order[place]], is_cheaper = false
   for task in order[place + 1..] {
-    if costs.of_going_first(task, late) > 0 { late.push(task) } else { kept.push(task) }
+    if late.any(source => costs.rows[task][source] > 0) {
+      late.push(task)
+    } else {
+      kept.push(task)
+      is_cheaper = is_cheaper or late.any(other => costs.rows[other][task] > 0)
+    }
   }
 
-  kept + late
+  if is_cheaper { kept + late } else { none }
 }
 
 pub fn indexes(size: Size) -> List<Size> { List.filled_by(size, index => Size(index)) }
