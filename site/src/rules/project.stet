@@ -61,6 +61,10 @@ pub fn Project.index_of(self, id: Int) -> Size? { @tasks.find_where(task => task
 
 // What to call a task. It's empty if there's no such task.
 pub fn Project.name_of(self, id: Int) -> Text {
+  claim every task in @tasks {
+    if task.id == id { result == task.label() }
+  }
+
   @tasks.first_where(task => task.id == id)?.label() else ""
 }
 
@@ -79,6 +83,13 @@ pub fn Project.add_task(edit self, name: Str) -> Bool {
   claim if not result { identical(self, old self) }
   claim @links == old @links
 
+  // A new task may get the id of one that was removed, but none of its links.
+  claim if result {
+    every cell, _ in @links {
+      cell.task != @tasks.last()?.id and cell.source != @tasks.last()?.id
+    }
+  }
+
   if @tasks.size == max_tasks { return false }
   var id = 1
   while @tasks.any(task => task.id == id) { id += 1 }
@@ -87,6 +98,7 @@ pub fn Project.add_task(edit self, name: Str) -> Bool {
 }
 
 pub fn Project.rename_task(edit self, id: Int, name: Str) {
+  claim @tasks == (old @tasks).map(task => if task.id == id { Task { id, name } } else { task })
   claim @links == old @links
 
   index = @index_of(id) else return
@@ -118,11 +130,14 @@ pub fn Project.remove_task(edit self, id: Int) {
 // its answer.
 pub fn Project.paint(edit self, cell: Cell, strength: Strength?) {
   claim if is_in_grid(@tasks, cell) { @links.get(cell)?.strength == strength }
-  claim every other: Cell {
-    other == cell or @links.get(other) == (old @links).get(other)
+  claim if @links.get(cell) is some(link) {
+    match (old @links).get(cell) {
+      some(before) => link.answer == before.answer and link.wording == before.wording
+      none => link.answer == :open and link.wording == ""
+    }
   }
 
-  claim @tasks == old @tasks
+  claim differ_only_at(self, old self, cell)
 
   if not is_in_grid(@tasks, cell) { return }
   match strength {
@@ -132,17 +147,22 @@ pub fn Project.paint(edit self, cell: Cell, strength: Strength?) {
 }
 
 pub fn Project.set_answer(edit self, cell: Cell, answer: Answer) {
-  claim every other: Cell {
-    @links.get(other)?.strength == (old @links).get(other)?.strength
-  }
+  claim @links.get(cell) == (old @links).get(cell).map(link => Link { ..link, answer })
+  claim differ_only_at(self, old self, cell)
 
   if edit @links.get(cell) is some(link) { link.answer = answer }
 }
 
 pub fn Project.set_wording(edit self, cell: Cell, wording: Str) {
-  claim every other: Cell {
-    @links.get(other)?.strength == (old @links).get(other)?.strength
-  }
+  claim @links.get(cell) == (old @links).get(cell).map(link => Link { ..link, wording })
+  claim differ_only_at(self, old self, cell)
 
   if edit @links.get(cell) is some(link) { link.wording = wording }
+}
+
+// Whether the title and the tasks are the same, and each other link with its answer and wording.
+spec fn differ_only_at(after: Project, before: Project, cell: Cell) -> Bool {
+  after.title == before.title and after.tasks == before.tasks and every other: Cell {
+    other == cell or after.links.get(other) == before.links.get(other)
+  }
 }
