@@ -1,9 +1,11 @@
 // Untangles a project: its tasks in working order, their boxes and stages, and what to assume.
-import ./groups { Group, Standing, are_end_to_end, cut, line_up }
+part proofs/plan
+
+import ./groups { Group, Standing, are_end_to_end, cut, is_whole, line_up }
 import ./marks { Mark, is_faithful, is_order_of, marks }
 import ./project { Cell, Project }
 import ./ranks { ranks, unagreed_needs_of }
-import ./reach { Relation, closure, reaches }
+import ./reach { Chain, Relation, closure, leads, reaches }
 import ./stages { leaders, stages }
 
 pub data Plan { order: List<Size>, groups: List<Group>, marks: List<Mark>, assumptions: List<Mark> }
@@ -22,6 +24,14 @@ pub fn needs_of(project: Project) -> Relation {
 
 spec fn reach_each_other(project: Project, a: Size, b: Size) -> Bool {
   reaches(needs_of(project), a, b) and reaches(needs_of(project), b, a)
+}
+
+spec fn is_earliest(groups: [Group], all_marks: [Mark], own: Group) -> Bool {
+  own.stage == 1
+    or (own.stage > 1 and any mark in all_marks {
+      own.holds(mark.row)
+        and any other in groups { other.holds(mark.column) and other.stage == own.stage - 1 }
+    })
 }
 
 pub fn untangle(project: Project) -> Plan {
@@ -67,6 +77,10 @@ pub fn untangle(project: Project) -> Plan {
     }
   }
 
+  // Nor is anybody kept waiting: each box or task is in stage 1, or else needs something from the
+  // stage just before its own.
+  claim every own in result.groups { is_earliest(result.groups, result.marks, own) }
+
   claim every i in 1..result.groups.size { result.groups[i - 1].stage <= result.groups[i].stage }
 
   standings = standings_of(project)
@@ -77,6 +91,13 @@ pub fn untangle(project: Project) -> Plan {
   prove every mark in all_marks {
     line[mark.row].leader == line[mark.column].leader
       or line[mark.column].stage < line[mark.row].stage
+  }
+
+  proof links_are_marked(project, order, all_marks)
+  prove every own in groups {
+    if own.stage != 1 { is_earliest(groups, all_marks, own) }
+  } by {
+    link_holds_group_back(needs_of(project), standings, order, groups, all_marks, own)
   }
 
   Plan {
@@ -102,13 +123,33 @@ fn standings_of(project: Project) -> List<Standing> {
     }
   }
 
+  claim every task, standing in result {
+    standing.stage == 1 or (standing.stage > 1 and is_held_back(needs_of(project), result, task))
+  }
+
   reach = closure(needs_of(project))
   stage_of = stages(reach)
   leader_of = leaders(reach)
   rank_of = ranks(project, leader_of)
-  List.filled_by(project.size(), task => Standing {
+  standings = List.filled_by(project.size(), task => Standing {
     stage: stage_of[task],
     leader: leader_of[task],
     rank: rank_of[task],
   })
+
+  proof chains_step_down(needs_of(project), standings)
+  standings
+}
+
+// Whether a task of this one's box has a link to a task of the stage just before.
+spec fn is_held_back(needs: Relation, standings: [Standing], task: Size) -> Bool {
+  require needs.size() == standings.size and task < standings.size
+
+  any a, first in standings {
+    any b, second in standings {
+      needs.has(a, b)
+        and first.leader == standings[task].leader
+        and second.stage == standings[task].stage - 1
+    }
+  }
 }

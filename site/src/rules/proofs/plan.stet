@@ -1,0 +1,130 @@
+// The lemmas that carry what's known of the tasks' standings over to the plan's groups and marks.
+part of plan
+
+// Whether each link stays in its box, and so in its stage, or else goes to an earlier stage.
+spec fn is_staged(needs: Relation, standings: [Standing]) -> Bool {
+  needs.size() == standings.size and every a, first in standings {
+    every b, second in standings {
+      if needs.has(a, b) {
+        (first.leader == second.leader and first.stage == second.stage)
+          or first.stage > second.stage
+      }
+    }
+  }
+}
+
+// A chain to the stage just before has a link that goes there straight from the first task's box.
+proof fn chains_step_down(needs: Relation, standings: [Standing]) {
+  require is_staged(needs, standings)
+  claim every a, first in standings {
+    every b, second in standings {
+      if reaches(needs, a, b) and second.stage == first.stage - 1 {
+        is_held_back(needs, standings, a)
+      }
+    }
+  } by {
+    prove every chain: Chain {
+      if leads(needs, chain, a, b) { is_held_back(needs, standings, a) }
+    } by {
+      chain_steps_down(needs, standings, chain, a, b)
+    }
+  }
+}
+
+proof fn chain_steps_down(
+  needs: Relation,
+  standings: [Standing],
+  chain: Chain,
+  from: Size,
+  to: Size,
+) {
+  require is_staged(needs, standings) and leads(needs, chain, from, to)
+  claim standings[to].stage <= standings[from].stage
+  claim if standings[to].stage == standings[from].stage - 1 { is_held_back(needs, standings, from) }
+  decreases chain.tasks.size
+
+  if chain.tasks.size > 1 {
+    chain_steps_down(needs, standings, Chain { tasks: chain.tasks[1..] }, chain.tasks[1], to)
+  }
+}
+
+// Whether there's a mark at each place of the grid where the row's task needs the column's.
+spec fn has_every_mark(needs: Relation, order: [Size], all_marks: [Mark]) -> Bool {
+  (every task in order { task < needs.size() }) and every row, a in order {
+    every column, b in order {
+      if needs.has(a, b) {
+        any mark in all_marks { mark.row == row and mark.column == column }
+      }
+    }
+  }
+}
+
+proof fn links_are_marked(project: Project, order: [Size], all_marks: [Mark]) {
+  require is_order_of(project, order)
+  require every mark in all_marks { is_faithful(project, order, mark) }
+  require every cell, _ in project.links {
+    any mark in all_marks { mark.cell == cell }
+  }
+
+  claim has_every_mark(needs_of(project), order, all_marks)
+
+  prove every row, a in order {
+    every column, b in order {
+      if needs_of(project).has(a, b) {
+        any mark in all_marks { mark.row == row and mark.column == column }
+      }
+    }
+  } by {
+    spec cell = Cell { task: project.tasks[a].id, source: project.tasks[b].id }
+    prove project.links.has(cell)
+    prove every mark in all_marks {
+      if mark.cell == cell { order[mark.row] == a and order[mark.column] == b }
+    }
+  }
+}
+
+proof fn link_holds_group_back(
+  needs: Relation,
+  standings: [Standing],
+  order: [Size],
+  groups: [Group],
+  all_marks: [Mark],
+  own: Group,
+) {
+  require standings.size == needs.size() and has_every_mark(needs, order, all_marks)
+  require every task in 0..standings.size {
+    any listed in order { listed == task }
+  }
+
+  spec line = order.map(task => standings[task])
+
+  require every a in standings {
+    every b in standings {
+      if a.leader == b.leader { a.stage == b.stage }
+    }
+  }
+
+  require is_whole(line, own) and every group in groups { is_whole(line, group) }
+  require every place in 0..order.size {
+    any group in groups { group.holds(place) }
+  }
+
+  require own.stage > 1 and is_held_back(needs, standings, order[own.start])
+
+  claim is_earliest(groups, all_marks, own)
+
+  prove every row, a in order {
+    every column, b in order {
+      if needs.has(a, b)
+          and standings[a].leader == line[own.start].leader
+          and standings[b].stage == own.stage - 1 {
+        is_earliest(groups, all_marks, own)
+      }
+    }
+  } by {
+    prove own.holds(row)
+    prove every other in groups {
+      if other.holds(column) { other.stage == own.stage - 1 }
+    }
+  }
+}
