@@ -15,6 +15,13 @@ pub spec fn are_end_to_end(groups: [Group], size: Int) -> Bool {
   }
 }
 
+// Whether the stages are numbered 1, 2, 3 and so on, with none left out.
+pub spec fn are_in_stages(groups: [Group]) -> Bool {
+  every i, group in groups {
+    if i == 0 { group.stage == 1 } else { 0 <= group.stage - groups[i - 1].stage <= 1 }
+  }
+}
+
 // What decides a task's place: first its stage, then its box, and then its rank in that box.
 pub data Standing { stage: Int, leader: Size, rank: Size }
 

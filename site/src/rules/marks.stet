@@ -31,6 +31,17 @@ pub spec fn is_faithful(project: Project, order: [Size], mark: Mark) -> Bool {
     and project.links.get(mark.cell) == mark.link
 }
 
+// Whether the marks come as a page is read, row by row and then from the left, with none twice.
+pub spec fn are_row_by_row(all_marks: [Mark]) -> Bool {
+  every at, later in all_marks {
+    every earlier in all_marks[..at] { is_read_before(earlier, later.row, later.column) }
+  }
+}
+
+spec fn is_read_before(mark: Mark, row: Int, column: Int) -> Bool {
+  mark.row < row or (mark.row == row and mark.column < column)
+}
+
 // Reordering never changes which task depends on which: in any order, no link is made up or lost.
 pub fn marks(project: Project, order: [Size]) -> List<Mark> {
   require every task in order { task < project.size() }
@@ -41,12 +52,16 @@ pub fn marks(project: Project, order: [Size]) -> List<Mark> {
     }
   }
 
+  claim are_row_by_row(result)
+
   var found = List<Mark>()
   for row in 0..order.size {
     invariant every above in 0..row { has_row(project, order, found, above, order.size) }
+    invariant are_row_by_row(found) and every mark in found { mark.row < row }
 
     for column in 0..order.size {
       invariant every above in 0..row { has_row(project, order, found, above, order.size) }
+      invariant are_row_by_row(found) and every mark in found { is_read_before(mark, row, column) }
 
       cell = project.cell(order[row], order[column])
       if project.links.get(cell) is some(link) { found.push(Mark { cell, row, column, link }) }

@@ -17,17 +17,45 @@ pub fn Loop.hue(self) -> Int { @number % 4 }
 pub data Stage { key number: Int, groups: List<Group>, start: Size, end: Size }
 
 pub fn loops_of(plan: Plan) -> List<Loop> {
+  // Each group of several tasks is a loop, and nothing else is.
+  claim result.map(it => it.group) == plan.groups.filter(group => group.end - group.start > 1)
+  claim every number, it in result { it.number == number }
+
+  // No assumption is left without a loop to be listed under.
+  claim every mark in plan.assumptions {
+    any it in result { it.group.holds(mark.row) and it.group.holds(mark.column) }
+  }
+
   boxes = plan.groups.filter(group => group.is_box())
   List.filled_by(boxes.size, number => Loop { number, group: boxes[number] })
 }
 
 pub fn loop_at(plan: Plan, place: Size) -> Loop? {
+  claim if result is some(own) { own.group.holds(place) and loops_of(plan).has(own) }
+  claim (result is none) == every it in loops_of(plan) { not it.group.holds(place) }
+
   loops_of(plan).first_where(it => it.group.holds(place))
 }
 
+// Whether the stage has this number, has only groups of that stage, and spans just their places.
+spec fn is_stage(stage: Stage, number: Int) -> Bool {
+  stage.number == number
+    and (every group in stage.groups { group.stage == number })
+    and stage.groups.first()?.start == stage.start
+    and stage.groups.last()?.end == stage.end
+}
+
 pub fn stages_of(plan: Plan) -> List<Stage> {
+  // Going through the stages meets each group once, in working order, under its own stage's number.
+  claim result.flat_map(stage => stage.groups) == plan.groups
+  claim every i, stage in result { is_stage(stage, i + 1) }
+
   var stages = List<Stage>()
-  for group in plan.groups {
+  for at, group in plan.groups {
+    invariant stages.flat_map(stage => stage.groups) == plan.groups[..at]
+    invariant every i, stage in stages { is_stage(stage, i + 1) }
+    invariant stages.size == if at == 0 { 0 } else { plan.groups[at - 1].stage }
+
     if stages.last()?.number != group.stage {
       stages.push(Stage { number: group.stage, groups: [], start: group.start, end: group.end })
     }

@@ -1,14 +1,28 @@
 // Untangles a project: its tasks in working order, their boxes and stages, and what to assume.
 part proofs/plan
 
-import ./groups { Group, Standing, are_end_to_end, cut, is_whole, line_up }
-import ./marks { Mark, is_faithful, is_order_of, marks }
+import ./groups { Group, Standing, are_end_to_end, are_in_stages, cut, is_whole, line_up }
+import ./marks { Mark, are_row_by_row, is_faithful, is_order_of, marks }
 import ./project { Cell, Project }
 import ./ranks { ranks, unagreed_needs_of }
 import ./reach { Chain, Relation, closure, leads, reaches }
 import ./stages { leaders, stages }
 
-pub data Plan { order: List<Size>, groups: List<Group>, marks: List<Mark>, assumptions: List<Mark> }
+// Only `untangle` makes one, so whatever is drawn from a plan can rely on these claims.
+pub type Plan {
+  pub readonly order: List<Size>,
+  pub readonly groups: List<Group>,
+  pub readonly marks: List<Mark>,
+  pub readonly assumptions: List<Mark>,
+}
+  claim are_end_to_end(@groups, @order.size) and are_in_stages(@groups)
+  claim are_row_by_row(@marks)
+  // Every link that points backward appears in the list of assumptions, and nothing else does.
+  claim @assumptions == @marks.filter(mark => mark.row < mark.column)
+  // Each assumption is inside a box.
+  claim every mark in @assumptions {
+    any group in @groups { group.holds(mark.row) and group.holds(mark.column) }
+  }
 
 // Which task needs which directly, by their indexes.
 pub fn needs_of(project: Project) -> Relation {
@@ -43,16 +57,12 @@ pub fn untangle(project: Project) -> Plan {
   }
 
   // Tasks share a box exactly when each can reach the other through dependencies.
-  claim are_end_to_end(result.groups, project.size())
   claim every a, first in result.order {
     every b, second in result.order {
       (any group in result.groups { group.holds(a) and group.holds(b) })
         == reach_each_other(project, first, second)
     }
   }
-
-  // Every link that points backward appears in the list of assumptions, and nothing else does.
-  claim result.assumptions == result.marks.filter(mark => mark.row < mark.column)
 
   // The client is never asked to assume something that could simply have been waited for.
   claim every mark in result.assumptions {
@@ -100,6 +110,7 @@ pub fn untangle(project: Project) -> Plan {
     link_holds_group_back(needs_of(project), standings, order, groups, all_marks, own)
   }
 
+  proof no_stage_is_empty(groups, all_marks)
   Plan {
     order,
     groups,

@@ -128,3 +128,13 @@ proof fn link_holds_group_back(
     }
   }
 }
+
+proof fn no_stage_is_empty(groups: [Group], all_marks: [Mark]) {
+  require every i in 1..groups.size { groups[i - 1].stage <= groups[i].stage }
+  require every own in groups { is_earliest(groups, all_marks, own) }
+  claim are_in_stages(groups)
+
+  prove every j in 0..groups.size {
+    every i in 0..=j { groups[i].stage <= groups[j].stage }
+  }
+}
