@@ -2,11 +2,16 @@
 import json
 import test_tabs { BoundingBox, BrowserTab, css, open_blank_tab, wait }
 import ./rules/helpers as projects
+import ./rules/project { Cell, Project }
 
 // Opens the page on a project that's pictured as for `sketch`.
 pub fn open_sketch(picture: [Str], is_untangled: Bool = true) -> BrowserTab {
+  open_project(projects.sketch(picture), is_untangled: is_untangled)
+}
+
+pub fn open_project(project: Project, is_untangled: Bool = true) -> BrowserTab {
   tab = open_blank_tab()
-  tab.store(:local, "project", json.encode(projects.sketch(picture)))
+  tab.store(:local, "project", json.encode(project))
   tab.store(:local, "untangled", json.encode(is_untangled))
   tab.visit("/")
   tab
@@ -80,4 +85,23 @@ pub fn rows_under(tab: BrowserTab, target: Str) -> List<Text> {
     (last, _) = spot_of(board, side.size, (box.x, box.y + box.height - 4.0))
     side[first..last + 1].join(", ")
   })
+}
+
+// The links that point backward in the order that the grid is drawn in, row by row. This takes only
+// the rows' places from the page, and nothing from the plan.
+pub fn backward_cells(tab: BrowserTab, project: Project) -> List<Cell> {
+  ids = project.tasks.sorted_by(task => place_of(tab, task.name)).map(task => task.id)
+  var cells = List<Cell>()
+  for row, task in ids {
+    for source in ids[row + 1..] {
+      if project.links.has(Cell { task, source }) { cells.push(Cell { task, source }) }
+    }
+  }
+
+  cells
+}
+
+fn place_of(tab: BrowserTab, name: Str) -> Int {
+  style = tab.attribute("Rename {name}", "style") else panic("the row has no place")
+  style.replace("--place:", "").replace(";", "").trim().to_int() else panic("can't read {style}")
 }

@@ -31,6 +31,20 @@ pub fn tangle(size: Size, percent: Int, seed: u16) -> Project {
   project
 }
 
+// Several tangles in one project, each of which may need the ones before it. The list is shuffled
+// and has lost a task, so ids, indexes and places all differ.
+pub fn many_loops(seed: u16) -> Project {
+  var rng = random.new(seed), project = tangle(17, 45, seed)
+  for cell in project.links.keys() {
+    (own, other) = (cell.task / 4, cell.source / 4)
+    if own < other or (own > other and rng.below(6) > 0) { project.paint(cell, none) }
+  }
+
+  for id in 1..=17 { project.move_task(id, 1 + rng.below(17)) }
+  project.remove_task(1 + rng.below(17))
+  project
+}
+
 // A plain search by ids, which shares nothing with the closure.
 pub fn depends_on(project: Project, task: Int, source: Int) -> Bool {
   var seen: List<Int> = [task], next = 0

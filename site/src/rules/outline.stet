@@ -1,5 +1,8 @@
 // The plan as people read it, with names for its tasks and letters for its boxes.
+part proofs/outline
+
 import ./groups { Group }
+import ./marks { Mark, are_row_by_row }
 import ./plan { Plan }
 import ./project { Project }
 
@@ -37,6 +40,30 @@ pub fn loop_at(plan: Plan, place: Size) -> Loop? {
   loops_of(plan).first_where(it => it.group.holds(place))
 }
 
+// A loop, with the assumptions that break it.
+pub data Section { own: Loop, assumptions: List<Mark> }
+
+pub fn sections_of(plan: Plan) -> List<Section> {
+  claim result.map(section => section.own) == loops_of(plan)
+
+  // Going through the sections meets each assumption once, in order, under the loop that it's in.
+  claim result.flat_map(section => section.assumptions) == plan.assumptions
+  claim every section in result {
+    every mark in section.assumptions {
+      section.own.group.holds(mark.row) and section.own.group.holds(mark.column)
+    }
+  }
+
+  sections = loops_of(plan).map(own => Section {
+    own,
+    assumptions: plan.assumptions.filter(mark => own.group.holds(mark.row)),
+  })
+
+  proof groups_are_apart(plan)
+  proof sections_join_up(sections, plan.assumptions)
+  sections
+}
+
 // Whether the stage has this number, has only groups of that stage, and spans just their places.
 spec fn is_stage(stage: Stage, number: Int) -> Bool {
   stage.number == number
@@ -70,6 +97,12 @@ pub fn stages_of(plan: Plan) -> List<Stage> {
 
 // The names of the tasks whose results are assumed by the task at this place.
 pub fn assumed_at(project: Project, plan: Plan, place: Size) -> List<Text> {
+  claim every mark in plan.marks {
+    if mark.row == place and mark.column > place { result.has(project.name_of(mark.cell.source)) }
+  }
+
+  claim result.size == plan.marks.count(mark => mark.row == place and mark.column > place)
+
   plan.assumptions.filter(mark => mark.row == place).map(mark => project.name_of(mark.cell.source))
 }
 

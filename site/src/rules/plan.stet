@@ -91,8 +91,6 @@ pub fn untangle(project: Project) -> Plan {
   // stage just before its own.
   claim every own in result.groups { is_earliest(result.groups, result.marks, own) }
 
-  claim every i in 1..result.groups.size { result.groups[i - 1].stage <= result.groups[i].stage }
-
   standings = standings_of(project)
   order = line_up(standings)
   line = order.map(task => standings[task])

@@ -2,7 +2,7 @@
 import icons { Icon }
 import widgets/toasts
 import ../rules/marks { Mark }
-import ../rules/outline { Loop, loops_of }
+import ../rules/outline { Section, sections_of }
 import ../rules/project { Answer, Cell }
 import ../rules/brief { risk }
 import ../state/cursor
@@ -21,18 +21,20 @@ pub view Assumptions() {
       <b id="agreed-count">"{@agreed} of {@total} agreed"</b>
     </div>
   }
-  for it in loops_of(workspace.plan) key it.number { <LoopSection own={it}/> }
+  for it in sections_of(workspace.plan) key it.own.number { <LoopSection section={it}/> }
   <RuledOut/>
 }
 
-view LoopSection(own: Loop) {
+view LoopSection(section: Section) {
+  own = section.own
+
   <section data-hue={own.hue()}>
     <h3>
       <span class="loop-tag">"Loop {own.letter()}"</span>
       " {own.group.end - own.group.start} tasks, in stage {own.group.stage}"
     </h3>
     <ul>
-      for mark in workspace.plan.assumptions if own.group.holds(mark.row) { <Card mark={mark}/> }
+      for mark in section.assumptions { <Card mark={mark}/> }
     </ul>
   </section>
 }

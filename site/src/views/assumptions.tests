@@ -1,5 +1,6 @@
 import test_tabs { BrowserTab, css, open_tab }
-import ../helpers { click_cell, drawn_links, open_sketch, rows }
+import ../helpers { backward_cells, click_cell, drawn_links, open_project, open_sketch, rows }
+import ../rules/helpers as projects
 
 with test_tabs
 
@@ -22,6 +23,27 @@ test "the example's five backward links are listed under their loops, with the w
     == "If it's wrong, revisit Floor plans, Fire strategy, Stairs and lifts."
   expect tab.value("What Floor plans assumes about Structural grid")
     == "Columns stand on a 7.2 m grid."
+}
+
+test "whatever the project, each link that's drawn backward has one card, and nothing else has" {
+  project = projects.many_loops(u16(each(0..6)))
+  tab = open_project(project)
+  backward = backward_cells(tab, project)
+  expect tab.count(css("aside .loop-tag")) > 1
+  expect cards(tab) == backward.map(cell => {
+    "{project.name_of(cell.task)} starts without {project.name_of(cell.source)}"
+  })
+
+  expect tab.count(css(".link .backward")) == backward.size
+}
+
+test "the most loops that a project can have each get their own letter, and their card" {
+  set_time_limit(120s)
+  var project = projects.tangle(80, 0, 0)
+  for task in 0..80 { project.paint(project.cell(task, task ^ 1), :weak) }
+  tab = open_project(project)
+  expect Set.of(tab.texts(css("aside .loop-tag"))).size == 40
+  expect cards(tab) == List.filled_by(40, i => "Task {2 * i + 1} starts without Task {2 * i + 2}")
 }
 
 test "with no circles there's nothing to assume, even if the list is in the wrong order" {
