@@ -3,8 +3,8 @@ import unicode
 import ./groups { Group }
 import ./marks { Mark }
 import ./outline { loops_of, stages_of }
-import ./plan { Plan }
-import ./project { Answer, Project }
+import ./plan { Plan, untangle }
+import ./project { Answer, Cell, Link, Project }
 import ./rework { rework }
 
 pub data Item { link: Text, wording: Text, risk: Text, status: Text }
@@ -16,9 +16,37 @@ pub data Brief { title: Text, summary: Text, items: List<Item>, stages: List<Sta
 
 pub const work_order_note = "What's in one stage can go on side by side. Work through a loop in order, and check its assumptions before moving on."
 
+// Whether the item names the link's two tasks the right way round, and has its answer and wording.
+spec fn says(project: Project, it: Item, cell: Cell, link: Link) -> Bool {
+  it.link == "{project.name_of(cell.task)} starts without {project.name_of(cell.source)}"
+    and (it.status == "Agreed") == (link.answer == :agreed)
+    and (it.status == "To confirm") == (link.answer == :open)
+    and (unicode.trim(link.wording).is_empty() or it.wording == unicode.trim(link.wording))
+}
+
+// Whether the text is the names of the group's tasks, in working order.
+spec fn lists(project: Project, plan: Plan, text: Str, group: Group) -> Bool {
+  group.start <= group.end <= plan.order.size
+    and (every task in plan.order[group.start..group.end] { task < project.size() })
+    and text
+      == plan.order[group.start..group.end].map(task => project.tasks[task].label()).join(" → ")
+}
+
 pub fn brief(project: Project, plan: Plan) -> Brief {
-  // The client sees every assumption.
+  // The client sees every assumption, in order, and nothing else.
   claim result.items.size == plan.assumptions.size
+  claim every i, mark in plan.assumptions {
+    says(project, result.items[i], mark.cell, mark.link)
+      and result.items[i].risk == risk(project, plan, mark)
+  }
+
+  // They see every stage under its own number, with a line for each of its loops and other tasks.
+  claim result.stages.size == stages_of(plan).size
+  claim every i, stage in stages_of(plan) {
+    result.stages[i].number == i + 1
+      and result.stages[i].lines.size == stage.groups.size
+      and every j, group in stage.groups { lists(project, plan, result.stages[i].lines[j], group) }
+  }
 
   stages = stages_of(plan).map(stage => StageLines {
     number: stage.number,
@@ -30,6 +58,40 @@ pub fn brief(project: Project, plan: Plan) -> Brief {
     summary: summary(project, plan),
     items: plan.assumptions.map(mark => item(project, plan, mark)),
     stages,
+  }
+}
+
+// Nobody starts on a guess that the client wasn't told of. This goes from the project's own links
+// to the brief, so it holds whatever the plan's lists are.
+pub proof fn client_hears_of_every_backward_link(project: Project, row: Size, column: Size) {
+  require row < column < project.size()
+
+  plan = untangle(project)
+  cell = Cell {
+    task: project.tasks[plan.order[row]].id,
+    source: project.tasks[plan.order[column]].id,
+  }
+
+  claim if brief(project, plan) returns document {
+    if project.links.get(cell) is some(link) {
+      any it in document.items { says(project, it, cell, link) }
+    }
+  }
+
+  prove every mark in plan.marks {
+    if mark.cell == cell {
+      plan.order[mark.row] == plan.order[row] and plan.order[mark.column] == plan.order[column]
+    }
+  }
+
+  prove every mark in plan.marks {
+    if mark.cell == cell {
+      mark.row == row and mark.column == column and project.links.get(cell) == mark.link
+    }
+  }
+
+  prove if project.links.has(cell) {
+    any mark in plan.assumptions { mark.cell == cell and project.links.get(cell) == mark.link }
   }
 }
 
@@ -71,6 +133,13 @@ table status(answer: Answer) -> Str {
 
 // The brief as plain text, to paste into an email.
 pub fn Brief.plain_text(self) -> Text {
+  // Nothing is lost on the way to the clipboard.
+  claim every it in @items {
+    result.contains(". {it.link} [{it.status}]\n   {it.wording}\n   {it.risk}\n")
+  }
+
+  claim result.bytes.ends_with(@stages.flat_map(stage => stage_text(stage)))
+
   var out = "{@title}\n{@summary}\n"
   if not @items.is_empty() { out.add("\nASSUMPTIONS\n") }
   for index, it in @items {
@@ -78,10 +147,17 @@ pub fn Brief.plain_text(self) -> Text {
   }
 
   out.add("\nWORK ORDER\n{work_order_note}\n")
-  for stage in @stages {
+  spec head = out.bytes
+  for at, stage in @stages {
+    invariant out.bytes == head + @stages[..at].flat_map(done => stage_text(done))
+
     out.add("\nStage {stage.number}\n")
     for text in stage.lines { out.add("- {text}\n") }
   }
 
   out
+}
+
+spec fn stage_text(stage: StageLines) -> [u8] {
+  "\nStage {stage.number}\n".bytes + stage.lines.flat_map(text => "- {text}\n".bytes)
 }

@@ -1,5 +1,6 @@
 import test_tabs { css, open_tab }
-import ../helpers { open_sketch }
+import ../helpers { backward_cells, open_project, open_sketch }
+import ../rules/helpers as projects
 
 with test_tabs
 
@@ -18,6 +19,43 @@ test "the brief shows the example's assumptions and stages" {
   ]
   tab.click("Close")
   expect tab.count(css(".brief")) == 0
+}
+
+test "whatever the project, the brief has each backward link with its own wording and answer" {
+  var project = projects.many_loops(u16(each(0..6)))
+  for cell in project.links.keys() { project.set_wording(cell, " {cell.task} by {cell.source} ") }
+  tab = open_project(project)
+  backward = backward_cells(tab, project)
+  tab.click("Brief for the client")
+  expect tab.texts(css(".brief .heading b")) == backward.map(cell => {
+    "{project.name_of(cell.task)} starts without {project.name_of(cell.source)}"
+  })
+
+  expect tab.texts(css(".brief .wording")) == backward.map(cell => "{cell.task} by {cell.source}")
+  expect tab.texts(css(".brief .badge")).map(badge => badge == "Agreed")
+    == backward.map(cell => project.links.get(cell)?.answer == :agreed)
+}
+
+test "the brief's work order is the Work order tab's, and has each task once" {
+  project = projects.many_loops(u16(each(0..6)))
+  tab = open_project(project)
+  tab.click("Work order")
+  steps =
+    tab.texts(css(".work-order :is(h3, .step)")).map(text => Text(text.cut_text(" assumes").0))
+  tab.click("Brief for the client")
+  listed = tab.texts(css(".brief :is(dt, dd p)"))
+    .flat_map(line => line.split_text(" → ").map(it => Text(it)))
+  expect listed == steps
+  expect listed.filter(text => not text.starts_with("Stage")).sorted()
+    == project.tasks.map(task => task.name).sorted()
+}
+
+test "a link that's ruled out but still points backward is in the brief, as unresolved" {
+  var project = projects.sketch([".w", "s."])
+  for cell in project.links.keys() { project.set_answer(cell, :refused) }
+  tab = open_project(project)
+  tab.click("Brief for the client")
+  expect tab.texts(css(".brief .badge")) == ["Ruled out, and unresolved"]
 }
 
 test "the brief is copied as plain text" {
