@@ -1,7 +1,7 @@
 // What it costs to replace a link with an assumption, and so which task of a box goes first.
 import ./project { Cell, Link, Project, max_tasks }
 import ./reach { Relation, reaches }
-import ./sequence { Costs, best_order, indexes }
+import ./sequence { Cost, Costs, best_order, indexes }
 
 // Which task needs which by a link that isn't agreed, whether it's open or ruled out.
 pub fn unagreed_needs_of(project: Project) -> Relation {
@@ -63,7 +63,9 @@ pub fn ranks(project: Project, leader_of: [Size]) -> List<Size> {
   rank_of
 }
 
-fn costs_within(project: Project, members: [Size], price: fn(Link) -> Int) -> Costs {
+fn costs_within(project: Project, members: [Size], price: fn(Link) -> Cost) -> Costs {
+  proved require members.size <= max_tasks
+
   Costs.of(members.size, (a, b) => {
     link = project.links.get(project.cell(members[a], members[b])) else return 0
     price(link)
@@ -72,11 +74,11 @@ fn costs_within(project: Project, members: [Size], price: fn(Link) -> Int) -> Co
 
 // An assumption that the client has agreed to is nearly free: a full grid of them costs less than
 // one weak link that isn't agreed.
-fn cost(link: Link) -> Int {
+fn cost(link: Link) -> Cost {
   if link.answer == :agreed { 1 } else { max_tasks * max_tasks * undiscounted_cost(link) }
 }
 
 // One that they've refused costs more than all the other links of a full grid together.
-fn undiscounted_cost(link: Link) -> Int {
+fn undiscounted_cost(link: Link) -> Cost {
   if link.answer == :refused { 1_000_000 } else { 10 * link.strength.weight }
 }
