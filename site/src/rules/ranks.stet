@@ -1,7 +1,7 @@
 // What it costs to replace a link with an assumption, and so which task of a box goes first.
 import ./project { Cell, Link, Project, max_tasks }
 import ./reach { Relation, reaches }
-import ./sequence { Cost, Costs, best_order, indexes }
+import ./sequence { Cost, Costs, best_order, cost_unit, indexes }
 
 // Which task needs which by a link that isn't agreed, whether it's open or ruled out.
 pub fn unagreed_needs_of(project: Project) -> Relation {
@@ -75,7 +75,7 @@ fn costs_within(project: Project, members: [Size], price: fn(Link) -> Cost) -> C
 // An assumption that the client has agreed to is nearly free: a full grid of them costs less than
 // one weak link that isn't agreed.
 fn cost(link: Link) -> Cost {
-  if link.answer == :agreed { 1 } else { max_tasks * max_tasks * undiscounted_cost(link) }
+  if link.answer == :agreed { 1 } else { cost_unit * undiscounted_cost(link) }
 }
 
 // One that they've refused costs more than all the other links of a full grid together.

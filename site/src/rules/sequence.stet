@@ -10,6 +10,9 @@ import ./reach { Relation, chains_join_at, links_are_chains, reaches }
 // The exact search doubles in time with each task, and it runs after every stroke of the brush.
 pub const exact_limit = 12
 
+// Every link that isn't agreed costs a multiple of this, which is more than a full grid of 1s.
+pub const cost_unit = max_tasks * max_tasks
+
 const shakes = 40
 const moves_per_shake = 3
 
@@ -65,6 +68,44 @@ pub spec fn has_no_self_links(costs: Costs) -> Bool {
   every task in 0..costs.size() { price(costs, task, task) == 0 }
 }
 
+// Whether the links of `unagreed` cost whole units, and each other link no more than 1.
+pub spec fn favors_agreed(costs: Costs, unagreed: Relation) -> Bool {
+  unagreed.size() == costs.size() and every task in 0..costs.size() {
+    every source in 0..costs.size() {
+      cost = price(costs, task, source)
+      if unagreed.has(task, source) { cost > 0 and cost % cost_unit == 0 } else { cost <= 1 }
+    }
+  }
+}
+
+// `task`, and those of the tasks after it that follow from it by forward links.
+pub spec fn followers_of(costs: Costs, task: Size, later: [Size]) -> [Size] {
+  claim result.first() == task
+
+  last = later.last() else return [task]
+  found = followers_of(costs, task, later[..later.size - 1])
+  if needs_any(costs, last, found) { found + [last] } else { found }
+}
+
+pub spec fn needs_any(costs: Costs, task: Size, sources: [Size]) -> Bool {
+  any source in sources { price(costs, task, source) > 0 }
+}
+
+// Whether each later task that `task` has a link to follows from it, so that it can't be waited
+// for.
+pub spec fn has_to_assume(costs: Costs, task: Size, later: [Size]) -> Bool {
+  every at, source in later {
+    if price(costs, task, source) > 0 {
+      needs_any(costs, source, followers_of(costs, task, later[..at]))
+    }
+  }
+}
+
+// Whether each backward link closes a circle whose other links all point forward.
+pub spec fn is_tight(costs: Costs, order: [Size]) -> Bool {
+  every place, task in order { has_to_assume(costs, task, order[place + 1..]) }
+}
+
 // Whether these are some of the box's tasks, and no more than it has.
 spec fn are_in(costs: Costs, tasks: [Size]) -> Bool {
   tasks.size <= costs.size() and every task in tasks { task < costs.size() }
@@ -96,6 +137,9 @@ fn Costs.of_going_first(self, task: Size, others: [Size]) -> Int {
 }
 
 fn Costs.only(self, links: Relation) -> Costs {
+  proved require links.size() == @size()
+  claim is_part(result, self, links)
+
   Costs.of(@size(), (task, source) => if links.has(task, source) { @rows[task][source] } else { 0 })
 }
 
@@ -103,9 +147,12 @@ fn Costs.only(self, links: Relation) -> Costs {
 // by those first, so that agreeing to an assumption doesn't send the search down another path.
 // A link of `unagreed` is left pointing backward only if it lies on a circle of such links.
 pub fn best_order(costs: Costs, undiscounted: Costs, unagreed: Relation) -> List<Size> {
-  proved require undiscounted.size() == costs.size() == unagreed.size()
-  proved require has_no_self_links(costs)
-  claim is_order(costs, result)
+  proved require undiscounted.size() == costs.size() and has_no_self_links(costs)
+  proved require favors_agreed(costs, unagreed)
+  claim terminates
+  claim never panics
+  claim is_order(costs, result) and is_tight(costs, result)
+  claim if costs.size() <= exact_limit { is_cheapest(costs, result) }
   claim every place, task in result {
     every source in result[place + 1..] {
       if task < unagreed.size() and source < unagreed.size() and unagreed.has(task, source) {
@@ -120,21 +167,52 @@ pub fn best_order(costs: Costs, undiscounted: Costs, unagreed: Relation) -> List
     polished(costs, polished(undiscounted, searched_order(undiscounted)))
   }
 
-  // Polishing without the agreed links drops the assumptions that they make needless, and polishing
-  // with them again drops any of them that's now spare. This ends, since each round lowers the cost
-  // of the unagreed links, and no saving in agreed ones is worth raising that.
-  while indexes(order.size).any(at => assumes_needlessly(unagreed, order[at], order[at + 1..])) {
-    invariant is_order(costs, order)
+  spec first = order
+  proof if costs.size() <= exact_limit { cheapest_is_tight(costs, order) }
 
-    order = polished(costs, polished(costs.only(unagreed), order))
+  while indexes(order.size).any(at => assumes_needlessly(unagreed, order[at], order[at + 1..])) {
+    invariant is_tight(costs, order) and is_improved(costs, order, first)
+    decreases cost_of(costs, order)
+
+    order = leaning_on_agreed(costs, unagreed, order)
   }
 
   order
 }
 
+// Polishing without the agreed links drops the assumptions that they make needless, and polishing
+// with them again drops any of them that's now spare. That's always cheaper, since it lowers the
+// cost of the unagreed links, and no saving in agreed ones is worth raising that.
+fn leaning_on_agreed(costs: Costs, unagreed: Relation, take order: List<Size>) -> List<Size> {
+  proved require favors_agreed(costs, unagreed) and are_in(costs, order)
+  proved require every part: Costs {
+    if has_links(part, unagreed) { not is_tight(part, order) }
+  }
+
+  claim is_permutation(result, order) and are_in(costs, result) and is_tight(costs, result)
+  claim cost_of(costs, result) < cost_of(costs, order)
+  claim terminates
+  claim never panics
+
+  unagreed_costs = costs.only(unagreed)
+  prove has_links(unagreed_costs, unagreed)
+  proof unagreed_links_decide(costs, unagreed, unagreed_costs, order)
+  leaner = polished(unagreed_costs, order)
+  proof unagreed_links_decide(costs, unagreed, unagreed_costs, leaner)
+  polished(costs, leaner)
+}
+
 // Whether `task` has a link to a later task that doesn't follow from it by forward links, so that
 // it could wait for that one instead.
 fn assumes_needlessly(links: Relation, task: Size, later: [Size]) -> Bool {
+  proved require task < links.size()
+    and later.size <= max_tasks
+    and every other in later { other < links.size() }
+  claim never panics
+  claim every costs: Costs {
+    if result and has_links(costs, links) { not has_to_assume(costs, task, later) }
+  }
+
   claim result or every source in later {
     if task < links.size() and source < links.size() and links.has(task, source) {
       reaches(links, source, task)
@@ -143,7 +221,12 @@ fn assumes_needlessly(links: Relation, task: Size, later: [Size]) -> Bool {
 
   proof links_are_chains(links)
   var followers: List<Size> = [task]
-  for other in later {
+  for at, other in later {
+    invariant followers.size <= at + 1 and every follower in followers { follower < links.size() }
+    invariant every costs: Costs {
+      if has_links(costs, links) { followers == followers_of(costs, task, later[..at]) }
+    }
+
     invariant every follower in followers {
       if task < links.size() and follower < links.size() { reaches(links, follower, task) }
     }
@@ -343,7 +426,7 @@ fn cheapest_place(costs: Costs, others: [Size], task: Size, current: Size) -> Si
 // turns forward when its task is put off, along with all that follows from that task.
 fn polished(costs: Costs, take order: List<Size>) -> List<Size> {
   proved require are_in(costs, order)
-  claim is_improved(costs, result, old order)
+  claim is_improved(costs, result, old order) and is_tight(costs, result)
   claim terminates
   claim never panics
 
@@ -356,6 +439,9 @@ fn polished(costs: Costs, take order: List<Size>) -> List<Size> {
     var has_moved = false
     for place in 0..order.size {
       invariant is_improved(costs, order, before) and (order == before) == not has_moved
+
+      invariant has_moved
+        or every done in 0..place { has_to_assume(costs, order[done], order[done + 1..]) }
 
       order = postponed(costs, order, place) else continue
       has_moved = true
@@ -371,6 +457,8 @@ fn postponed(costs: Costs, order: [Size], place: Size) -> List<Size>? {
   proved require are_in(costs, order) and place < order.size
   claim if result is some(better) {
     is_permutation(better, order) and cost_of(costs, better) < cost_of(costs, order)
+  } else {
+    has_to_assume(costs, order[place], order[place + 1..])
   }
 
   claim never panics
@@ -384,6 +472,10 @@ fn postponed(costs: Costs, order: [Size], place: Size) -> List<Size>? {
       and kept.size + late.size == place + 1 + at
     invariant cost_of(costs, kept + late + later[at..]) + Int(is_cheaper) <= cost_of(costs, order)
 
+    invariant late == followers_of(costs, order[place], later[..at])
+    invariant is_cheaper or has_to_assume(costs, order[place], later[..at])
+
+    proof one_more_follows(costs, order[place], later, at)
     prove later[at..] == [task] + later[at + 1..]
     if late.any(source => costs.rows[task][source] > 0) {
       prove kept + late + later[at..] == kept + (late + [task]) + later[at + 1..]

@@ -8,7 +8,8 @@ fn drawn_costs(size: Size, seed: u16, percent: Int) -> Costs {
 }
 
 fn unanswered_order(costs: Costs) -> List<Size> {
-  best_order(costs, costs, Relation.of(costs.size(), (a, b) => costs.rows[a][b] > 0))
+  in_units = Costs.of(costs.size(), (a, b) => cost_unit * costs.rows[a][b])
+  best_order(in_units, costs, Relation.of(costs.size(), (a, b) => costs.rows[a][b] > 0))
 }
 
 fn plain_total(costs: Costs, order: [Size]) -> Int {
