@@ -49,6 +49,10 @@ spec fn is_earliest(groups: [Group], all_marks: [Mark], own: Group) -> Bool {
 }
 
 pub fn untangle(project: Project) -> Plan {
+  // Every project gets a plan, so none of the claims below is kept by giving up.
+  claim terminates
+  claim never panics
+
   // Reordering never changes which task depends on which.
   claim is_order_of(project, result.order)
   claim every mark in result.marks { is_faithful(project, result.order, mark) }
@@ -118,6 +122,7 @@ pub fn untangle(project: Project) -> Plan {
 }
 
 fn standings_of(project: Project) -> List<Standing> {
+  claim never panics
   claim result.size == project.size()
   claim every a, first in result {
     every b, second in result {
@@ -140,6 +145,7 @@ fn standings_of(project: Project) -> List<Standing> {
   stage_of = stages(reach)
   leader_of = leaders(reach)
   rank_of = ranks(project, leader_of)
+  prove stage_of.size == leader_of.size == rank_of.size == project.size()
   standings = List.filled_by(project.size(), task => Standing {
     stage: stage_of[task],
     leader: leader_of[task],

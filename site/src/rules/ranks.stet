@@ -24,6 +24,7 @@ pub fn unagreed_needs_of(project: Project) -> Relation {
 pub fn ranks(project: Project, leader_of: [Size]) -> List<Size> {
   proved require leader_of.size == project.size()
   proved require every leader in leader_of { leader < leader_of.size }
+  claim never panics
   claim result.size == leader_of.size
   claim every a in 0..leader_of.size {
     every b in 0..leader_of.size {
@@ -44,10 +45,12 @@ pub fn ranks(project: Project, leader_of: [Size]) -> List<Size> {
       }
     }
 
+    prove every task in indexes(leader_of.size) { task < leader_of.size }
     members = indexes(leader_of.size).filter(task => leader_of[task] == leader)
     costs = costs_within(project, members, cost)
     undiscounted = costs_within(project, members, undiscounted_cost)
     order = best_order(costs, undiscounted, unagreed.among(members))
+    proof pigeonhole_in_range(order, member => member, 0, members.size)
     spec before = rank_of
     for member, task in members {
       invariant every other in 0..leader_of.size {
@@ -64,7 +67,8 @@ pub fn ranks(project: Project, leader_of: [Size]) -> List<Size> {
 }
 
 fn costs_within(project: Project, members: [Size], price: fn(Link) -> Cost) -> Costs {
-  proved require members.size <= max_tasks
+  proved require members.size <= max_tasks and every task in members { task < project.size() }
+  claim never panics
 
   Costs.of(members.size, (a, b) => {
     link = project.links.get(project.cell(members[a], members[b])) else return 0

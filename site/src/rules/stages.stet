@@ -1,4 +1,6 @@
 // Which tasks belong together, and how early each can start. `reach` is always a closure.
+part proofs/stages
+
 import ./reach { Relation, is_transitive }
 
 pub fn are_mutual(reach: Relation, a: Size, b: Size) -> Bool { reach.has(a, b) and reach.has(b, a) }
@@ -31,17 +33,26 @@ pub fn stages(reach: Relation) -> List<Int> {
         or any b in 0..size { waits_for(reach, a, b) and result[a] == result[b] + 1 })
   }
 
+  claim terminates
+  claim never panics
+
   // Waiting never goes round in a circle, so each round settles at least one more stage.
   var stages = List.filled(reach.size(), 1)
   loop {
+    invariant is_on_the_way(reach, stages)
+    decreases stages.sum(stage => size + 1 - stage)
+
     next = List.filled_by(reach.size(), task => stage_after_sources(reach, stages, task))
     if next == stages { return stages }
+    proof round_makes_headway(reach, stages, next)
     stages = next
   }
 }
 
 fn stage_after_sources(reach: Relation, stages: [Int], task: Size) -> Int {
   require stages.size == reach.size()
+  proved require task < reach.size() and every stage in stages { stage <= reach.size() + 1 }
+  claim never panics
   claim result >= 1
   claim every b in 0..reach.size() {
     if waits_for(reach, task, b) { result > stages[b] }
