@@ -42,6 +42,16 @@ spec fn is_read_before(mark: Mark, row: Int, column: Int) -> Bool {
   mark.row < row or (mark.row == row and mark.column < column)
 }
 
+// Whether the task at the place `later` is the one at `earlier`, or builds on that one's results by
+// links that all point forward.
+pub spec fn follows(all_marks: [Mark], later: Size, earlier: Size) -> Bool {
+  decreases later
+
+  later == earlier or any mark in all_marks {
+    mark.row == later and mark.column < later and follows(all_marks, mark.column, earlier)
+  }
+}
+
 // Reordering never changes which task depends on which: in any order, no link is made up or lost.
 pub fn marks(project: Project, order: [Size]) -> List<Mark> {
   require every task in order { task < project.size() }

@@ -2,9 +2,9 @@
 part proofs/plan
 
 import ./groups { Group, Standing, are_end_to_end, are_in_stages, cut, is_whole, line_up }
-import ./marks { Mark, are_row_by_row, is_faithful, is_order_of, marks }
+import ./marks { Mark, are_row_by_row, follows, is_faithful, is_order_of, marks }
 import ./project { Cell, Project }
-import ./ranks { ranks, unagreed_needs_of }
+import ./ranks { assumes_only_as_needed, builds_on, has_link, ranks, unagreed_needs_of }
 import ./reach { Chain, Relation, closure, leads, reaches }
 import ./stages { leaders, stages }
 
@@ -23,6 +23,9 @@ pub type Plan {
   claim every mark in @assumptions {
     any group in @groups { group.holds(mark.row) and group.holds(mark.column) }
   }
+  // Each one is needed, agreed or not. Its source builds on its task by links that all point
+  // forward, so it closes a circle that no other assumption breaks.
+  claim every mark in @assumptions { follows(@marks, mark.column, mark.row) }
 
 // Which task needs which directly, by their indexes.
 pub fn needs_of(project: Project) -> Relation {
@@ -113,6 +116,7 @@ pub fn untangle(project: Project) -> Plan {
   }
 
   proof no_stage_is_empty(groups, all_marks)
+  proof assumptions_are_needed(project, standings, order, all_marks)
   Plan {
     order,
     groups,
@@ -141,6 +145,12 @@ fn standings_of(project: Project) -> List<Standing> {
     standing.stage == 1 or (standing.stage > 1 and is_held_back(needs_of(project), result, task))
   }
 
+  claim every leader in 0..result.size {
+    assumes_only_as_needed(project, result.map(it => it.leader), result.map(it => it.rank), leader)
+  }
+
+  claim every standing in result { standing.leader < result.size }
+
   reach = closure(needs_of(project))
   stage_of = stages(reach)
   leader_of = leaders(reach)
@@ -152,6 +162,7 @@ fn standings_of(project: Project) -> List<Standing> {
     rank: rank_of[task],
   })
 
+  prove standings.map(it => it.leader) == leader_of and standings.map(it => it.rank) == rank_of
   proof chains_step_down(needs_of(project), standings)
   standings
 }

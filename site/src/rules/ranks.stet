@@ -1,7 +1,11 @@
 // What it costs to replace a link with an assumption, and so which task of a box goes first.
+part proofs/ranks
+
 import ./project { Cell, Link, Project, max_tasks }
 import ./reach { Relation, reaches }
-import ./sequence { Cost, Costs, best_order, cost_unit, indexes }
+import ./sequence {
+  Cost, Costs, best_order, cost_unit, followers_of, indexes, is_order, is_tight, needs_any, price,
+}
 
 // Which task needs which by a link that isn't agreed, whether it's open or ruled out.
 pub fn unagreed_needs_of(project: Project) -> Relation {
@@ -19,6 +23,49 @@ pub fn unagreed_needs_of(project: Project) -> Relation {
   })
 }
 
+// Whether the task at one index has a link to the task at another.
+pub spec fn has_link(project: Project, task: Size, source: Size) -> Bool {
+  task < project.size()
+    and source < project.size()
+    and project.links.has(Cell { task: project.tasks[task].id, source: project.tasks[source].id })
+}
+
+// Whether `task` is `first`, or builds on it by links that each go to a lower rank in their box.
+pub spec fn builds_on(
+  project: Project,
+  leader_of: [Size],
+  rank_of: [Size],
+  task: Size,
+  first: Size,
+) -> Bool {
+  require task < leader_of.size and rank_of.size == leader_of.size
+  decreases rank_of[task]
+
+  task == first or any source in 0..leader_of.size {
+    has_link(project, task, source)
+      and leader_of[source] == leader_of[task]
+      and rank_of[source] < rank_of[task]
+      and builds_on(project, leader_of, rank_of, source, first)
+  }
+}
+
+// Whether each link of this leader's box goes to a lower rank, or else to a task that builds on the
+// one that it comes from.
+pub spec fn assumes_only_as_needed(
+  project: Project,
+  leader_of: [Size],
+  rank_of: [Size],
+  leader: Size,
+) -> Bool {
+  rank_of.size == leader_of.size and every a in 0..leader_of.size {
+    every b in 0..leader_of.size {
+      if leader_of[a] == leader and leader_of[b] == leader and has_link(project, a, b) {
+        rank_of[b] < rank_of[a] or builds_on(project, leader_of, rank_of, b, a)
+      }
+    }
+  }
+}
+
 // Each task's position within its own box. It's after each source there that it needs by an
 // unagreed link, unless that link lies on a circle of them.
 pub fn ranks(project: Project, leader_of: [Size]) -> List<Size> {
@@ -34,6 +81,10 @@ pub fn ranks(project: Project, leader_of: [Size]) -> List<Size> {
     }
   }
 
+  claim every leader in 0..leader_of.size {
+    assumes_only_as_needed(project, leader_of, result, leader)
+  }
+
   unagreed = unagreed_needs_of(project)
   var rank_of = List.filled(leader_of.size, Size(0))
   for leader in 0..leader_of.size {
@@ -44,6 +95,8 @@ pub fn ranks(project: Project, leader_of: [Size]) -> List<Size> {
         }
       }
     }
+
+    invariant every done in 0..leader { assumes_only_as_needed(project, leader_of, rank_of, done) }
 
     prove every task in indexes(leader_of.size) { task < leader_of.size }
     members = indexes(leader_of.size).filter(task => leader_of[task] == leader)
@@ -61,18 +114,21 @@ pub fn ranks(project: Project, leader_of: [Size]) -> List<Size> {
 
       rank_of[task] = order.find(member) else panic("an order has every task of its box")
     }
+
+    proof tight_order_gives_ranks(project, leader_of, rank_of, leader, members, costs, order)
+    proof other_boxes_stay(project, leader_of, before, rank_of, leader)
   }
 
   rank_of
 }
 
-fn costs_within(project: Project, members: [Size], price: fn(Link) -> Cost) -> Costs {
+fn costs_within(project: Project, members: [Size], cost_of: fn(Link) -> Cost) -> Costs {
   proved require members.size <= max_tasks and every task in members { task < project.size() }
   claim never panics
 
   Costs.of(members.size, (a, b) => {
     link = project.links.get(project.cell(members[a], members[b])) else return 0
-    price(link)
+    cost_of(link)
   })
 }
 

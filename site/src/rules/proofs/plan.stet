@@ -138,3 +138,81 @@ proof fn no_stage_is_empty(groups: [Group], all_marks: [Mark]) {
     every i in 0..=j { groups[i].stage <= groups[j].stage }
   }
 }
+
+// Whether the tasks of each box come in the order of their ranks.
+spec fn is_ranked(leader_of: [Size], rank_of: [Size], order: [Size]) -> Bool {
+  leader_of.size == rank_of.size
+    and (every task in order { task < rank_of.size })
+    and every later, second in order {
+      every earlier in 0..later {
+        if leader_of[order[earlier]] == leader_of[second] {
+          rank_of[order[earlier]] <= rank_of[second]
+        }
+      }
+    }
+}
+
+proof fn assumptions_are_needed(
+  project: Project,
+  standings: [Standing],
+  order: [Size],
+  all_marks: [Mark],
+) {
+  spec leader_of = standings.map(it => it.leader)
+  spec rank_of = standings.map(it => it.rank)
+
+  require standings.size == project.size() and is_order_of(project, order)
+  require is_ranked(leader_of, rank_of, order)
+    and has_every_mark(needs_of(project), order, all_marks)
+  require every standing in standings { standing.leader < standings.size }
+  require every leader in 0..standings.size {
+    assumes_only_as_needed(project, leader_of, rank_of, leader)
+  }
+
+  require every mark in all_marks { is_faithful(project, order, mark) }
+  require every mark in all_marks {
+    if mark.row < mark.column {
+      standings[order[mark.row]].leader == standings[order[mark.column]].leader
+    }
+  }
+
+  claim every mark in all_marks {
+    if mark.row < mark.column { follows(all_marks, mark.column, mark.row) }
+  } by {
+    (task, source) = (order[mark.row], order[mark.column])
+    prove has_link(project, task, source) and rank_of[task] <= rank_of[source]
+    prove assumes_only_as_needed(project, leader_of, rank_of, leader_of[task])
+    ranks_become_places(project, leader_of, rank_of, order, all_marks, mark.column, mark.row)
+  }
+}
+
+proof fn ranks_become_places(
+  project: Project,
+  leader_of: [Size],
+  rank_of: [Size],
+  order: [Size],
+  all_marks: [Mark],
+  later: Size,
+  earlier: Size,
+) {
+  require leader_of.size == project.size() and is_order_of(project, order)
+  require is_ranked(leader_of, rank_of, order)
+    and has_every_mark(needs_of(project), order, all_marks)
+  require later < order.size and earlier < order.size
+  require builds_on(project, leader_of, rank_of, order[later], order[earlier])
+  claim follows(all_marks, later, earlier)
+  decreases later
+
+  if later == earlier { return }
+  prove every via, source in order {
+    if has_link(project, order[later], source)
+        and leader_of[source] == leader_of[order[later]]
+        and rank_of[source] < rank_of[order[later]]
+        and builds_on(project, leader_of, rank_of, source, order[earlier]) {
+      follows(all_marks, later, earlier)
+    }
+  } by {
+    prove via < later and needs_of(project).has(order[later], source)
+    ranks_become_places(project, leader_of, rank_of, order, all_marks, via, earlier)
+  }
+}
