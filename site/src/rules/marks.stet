@@ -42,6 +42,16 @@ spec fn is_read_before(mark: Mark, row: Int, column: Int) -> Bool {
   mark.row < row or (mark.row == row and mark.column < column)
 }
 
+// Whether each task has one place, both as a row and as a column, and no other task has it.
+pub spec fn have_one_place_each(all_marks: [Mark]) -> Bool {
+  every a in all_marks {
+    every b in all_marks {
+      (a.cell.task == b.cell.task) == (a.row == b.row)
+        and (a.cell.task == b.cell.source) == (a.row == b.column)
+    }
+  }
+}
+
 // Whether the task at the place `later` is the one at `earlier`, or builds on that one's results by
 // links that all point forward.
 pub spec fn follows(all_marks: [Mark], later: Size, earlier: Size) -> Bool {

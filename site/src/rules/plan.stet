@@ -2,7 +2,9 @@
 part proofs/plan
 
 import ./groups { Group, Standing, are_end_to_end, are_in_stages, cut, is_whole, line_up }
-import ./marks { Mark, are_row_by_row, follows, is_faithful, is_order_of, marks }
+import ./marks {
+  Mark, are_row_by_row, follows, have_one_place_each, is_faithful, is_order_of, marks,
+}
 import ./project { Cell, Project }
 import ./ranks { assumes_only_as_needed, builds_on, has_link, ranks, unagreed_needs_of }
 import ./reach { Chain, Relation, closure, leads, reaches }
@@ -16,7 +18,7 @@ pub type Plan {
   pub readonly assumptions: List<Mark>,
 }
   claim are_end_to_end(@groups, @order.size) and are_in_stages(@groups)
-  claim are_row_by_row(@marks)
+  claim are_row_by_row(@marks) and have_one_place_each(@marks)
   // Every link that points backward appears in the list of assumptions, and nothing else does.
   claim @assumptions == @marks.filter(mark => mark.row < mark.column)
   // Each assumption is inside a box.
@@ -116,6 +118,7 @@ pub fn untangle(project: Project) -> Plan {
   }
 
   proof no_stage_is_empty(groups, all_marks)
+  proof places_go_with_ids(project, order, all_marks)
   proof assumptions_are_needed(project, standings, order, all_marks)
   Plan {
     order,

@@ -24,3 +24,23 @@ test "no assumption is needless, since each closes a circle of links that are ke
     }
   }
 }
+
+test "the circle that's traced is a shortest one, and no task is to be revisited twice" (
+  seed: u16,
+) {
+  plan = untangle(tangle(5 + seed % 10, 25, seed))
+  forward = plan.marks.filter(mark => mark.row > mark.column).map(mark => mark.cell)
+  for mark in plan.assumptions {
+    // Spreads out from the task a link at a time, until it meets the source.
+    var front: List<Int> = [mark.cell.task], length = 1
+    while not front.has(mark.cell.source) {
+      front = Set.of(forward.filter(cell => front.has(cell.source)).map(cell => cell.task)).keys()
+      expect not front.is_empty()
+      length += 1
+    }
+
+    found = rework(plan, mark)
+    expect found.circle.size == length
+    expect Set.of(found.at_risk).size == found.at_risk.size
+  }
+}

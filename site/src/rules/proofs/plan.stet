@@ -83,6 +83,16 @@ proof fn links_are_marked(project: Project, order: [Size], all_marks: [Mark]) {
   }
 }
 
+proof fn places_go_with_ids(project: Project, order: [Size], all_marks: [Mark]) {
+  require is_order_of(project, order)
+  require every mark in all_marks { is_faithful(project, order, mark) }
+  claim have_one_place_each(all_marks)
+
+  prove every i, a in order {
+    every j, b in order { (project.tasks[a].id == project.tasks[b].id) == (i == j) }
+  }
+}
+
 proof fn link_holds_group_back(
   needs: Relation,
   standings: [Standing],
