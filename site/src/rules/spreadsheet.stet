@@ -26,8 +26,14 @@ pub fn write(project: Project, order: [Size]) -> Text {
   "{byte_order_mark}{out.take_text()}"
 }
 
+// Names with semicolons or bars in them can mislead the guess, so the comma that `write` uses is
+// tried first. If that fails, it's the guess that says why the file can't be opened.
 pub fn read(text: Str) -> Project {
-  all_rows = csv.rows(text, csv.guess_separator(text)) catch error {
+  read_with(text, ',') catch _ { read_with(text, csv.guess_separator(text)) }
+}
+
+fn read_with(text: Str, separator: csv.Separator) -> Project {
+  all_rows = csv.rows(text, separator) catch error {
     fail Unreadable { reason: "It isn't a CSV file: {error}." }
   }
 

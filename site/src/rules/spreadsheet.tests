@@ -1,5 +1,5 @@
 import ./examples { Example }
-import ./helpers { sketch }
+import ./helpers { sketch, tangle }
 import ./plan { untangle }
 
 fn links_by_name(project: Project) -> List<Text> {
@@ -29,6 +29,46 @@ test "an untangled grid reads back with the same links, whatever its tasks are c
   again = read(write(project, untangle(project).order))
   expect again.title == project.title and again.size() == project.size()
   expect links_by_name(again) == links_by_name(project)
+}
+
+test "bars in the names aren't taken for the separator" {
+  var project = sketch([".w", "m."])
+  project.rename_task(1, each("Design | draw | check", "1|"))
+  project.rename_task(2, "Build | test")
+  expect read(write(project, [0, 1])) == project
+}
+
+test "a grid that's separated by semicolons, tabs or bars may have commas in its names" {
+  grid = ";Walls, inner;Roof\nWalls, inner;;1\nRoof;3;\n".replace(";", each(";", "\t", "|"))
+  expect links_by_name(read(grid)) == ["Roof < Walls, inner: strong", "Walls, inner < Roof: weak"]
+}
+
+type Pieces = List<u8> where it.size <= 5
+
+// Random text seldom has what matters to a CSV file, so names are made of these.
+fn awkward(pieces: Pieces) -> Text {
+  choices = ["a", "B", "é", "1", "2", " ", ",", ";", "\t", "|", "\"", "'", "=", "-", "\{", "\n"]
+  pieces.map(piece => choices[piece % choices.size]).join("")
+}
+
+test "any grid reads back in the order it was written, with the same names and strengths" (
+  title: Pieces,
+  names: List<Pieces>,
+  seed: u16,
+) {
+  var project = tangle(names.size.clamp(1, 6), 40, seed)
+  project.title = awkward(title)
+  for index, name in names { project.rename_task(index + 1, awkward(name)) }
+  order = untangle(project).order
+  again = read(write(project, order))
+  expect again.label() == project.label()
+  expect again.tasks.map(task => task.label()) == order.map(task => project.tasks[task].label())
+  for row, task in order {
+    for column, source in order {
+      expect again.links.get(again.cell(row, column))?.strength
+        == project.links.get(project.cell(task, source))?.strength
+    }
+  }
 }
 
 test "a grid that was made by hand is understood" {

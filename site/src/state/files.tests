@@ -59,6 +59,18 @@ test "the grid is downloaded in the order that's shown, and opens with the same 
   expect drawn_links(other, ".strong") == ["A < B"]
 }
 
+test "a downloaded grid opens again, even if its title begins as a project file does" {
+  tab = open_sketch([".s", ".."])
+  tab.type("Project title", "\{Client} fit-out")
+  tab.click("Download")
+  tab.click("Just the grid (CSV)")
+
+  other = open_tab("/", browser: "client")
+  choose(other, "grid.csv", tab.downloads()[0].body)
+  expect other.value("Project title") == "\{Client} fit-out"
+  expect other.count(css(".link .strong")) == 1
+}
+
 test "a file that can't be read is explained, and changes nothing" {
   tab = open_tab("/")
   choose(tab, "other.json", `{"name": "something else"}`.bytes)
