@@ -108,6 +108,15 @@ pub fn Project.rename_task(edit self, id: Int, name: Str) {
 // Moves a task to just before another in the list, or to the end if there's no other.
 pub fn Project.move_task(edit self, id: Int, before: Int?) {
   claim is_permutation(@tasks, old @tasks) and @links == old @links
+  claim if (old self).index_of(id) is not none and before != id {
+    if before is none {
+      @tasks.last()?.id == id
+    } else {
+      every at, task in @tasks {
+        if task.id == before { at > 0 and @tasks[at - 1].id == id }
+      }
+    }
+  }
 
   from = @index_of(id) else return
   target = if before is some(other) { @index_of(other) else return } else { @tasks.size }

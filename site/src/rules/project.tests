@@ -55,3 +55,38 @@ test "a task moves up, down or to the end" {
   project.move_task(3, none)
   expect project.tasks.map(task => task.id) == [2, 1, 3]
 }
+
+type Id = Int where 0 <= it <= 4
+
+type Edit =
+  | add(Text)
+  | rename(Id, Text)
+  | move(Id, Id?)
+  | remove(Id)
+  | paint(Id, Id, Strength?)
+  | answer(Id, Id, Answer)
+  | word(Id, Id, Text)
+
+test "whatever is done to a project, it reads back from its file as it was" (edits: List<Edit>) {
+  var project = three_tasks()
+  for change in edits {
+    match change {
+      :add(name) => _ = project.add_task(name)
+      :rename(id, name) => project.rename_task(id, name)
+      :move(id, before) => project.move_task(id, before.map(it => Int(it)))
+      :remove(id) => project.remove_task(id)
+      :paint(task, source, strength) => project.paint(Cell { task, source }, strength)
+      :answer(task, source, answer) => project.set_answer(Cell { task, source }, answer)
+      :word(task, source, wording) => project.set_wording(Cell { task, source }, wording)
+    }
+
+    expect json.try_decode<Project>(json.encode(project)) == project
+  }
+}
+
+test "a file is read with 80 tasks, and refused with 81" {
+  size = each(80, 81)
+  tasks = List.filled_by(size, id => "\{\"id\":{id},\"name\":\"\"}").join(",")
+  saved = json.encode(Project()).replace(`"tasks":[]`, "\"tasks\":[{tasks}]")
+  expect json.try_decode<Project>(saved)?.size() == if size == 80 { some(80) } else { none }
+}

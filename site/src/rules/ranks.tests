@@ -133,6 +133,57 @@ test "whatever the answers, each assumption is needed, and the boxes and stages 
   }
 }
 
+// What these backward links cost by README.md's rules, with what matters most first: how many are
+// ruled out, the weight of the open ones, and how many are agreed.
+fn plain_cost(project: Project, ids: [Int]) -> (Int, Int, Int) {
+  var refused = 0, weight = 0, agreed = 0
+  for cell, link in project.links {
+    if (ids.find(cell.task) else 0) > (ids.find(cell.source) else 0) { continue }
+    match link.answer {
+      :refused => refused += 1
+      :open => weight += [1, 3, 9][Int(link.strength)]
+      :agreed => agreed += 1
+    }
+  }
+
+  (refused, weight, agreed)
+}
+
+fn least_cost(project: Project, placed: [Int]) -> (Int, Int, Int) {
+  left = project.tasks.map(task => task.id).filter(id => not placed.has(id))
+  left.map(id => least_cost(project, placed + [id])).min() else plain_cost(project, placed)
+}
+
+test "whatever the answers, no order of a small project is cheaper than its plan" (seed: u16) {
+  set_time_limit(120s)
+  project = answered(3 + seed % 4, seed, agreed: seed / 4 % 3 * 25, refused: seed / 12 % 3 * 25)
+  expect plain_cost(project, row_ids(project)) == least_cost(project, [])
+}
+
+test "a ruled-out link is kept, though that takes 78 strong assumptions" {
+  set_time_limit(120s)
+  var project = numbered(80)
+  project.paint(need(1, 2), :weak)
+  project.set_answer(need(1, 2), :refused)
+  for task in 3..=80 {
+    project.paint(need(task, 1), :strong)
+    project.paint(need(2, task), :strong)
+  }
+
+  expect listed(project).map(it => it.2) == List.filled(78, Answer.open)
+}
+
+test "an agreed link that isn't needed leaves the list, and comes back as it was" {
+  var project = ring(:medium)
+  project.set_wording(need(1, 13), "Two doors")
+  agree_to_all(edit project)
+  project.paint(need(7, 6), none)
+  expect listed(project) == []
+  project.paint(need(7, 6), :weak)
+  expect untangle(project).assumptions.map(mark => mark.link)
+    == [Link { strength: :weak, answer: :agreed, wording: "Two doors" }]
+}
+
 type Edit = repaint(u8, Strength) | erase(u8) | move(u8, u8) | add_forward(u8, u8, Strength)
 type Edits = List<Edit> where 1 <= it.size <= 4
 
