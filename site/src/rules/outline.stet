@@ -60,6 +60,10 @@ pub fn sections_of(plan: Plan) -> List<Section> {
   })
 
   proof groups_are_apart(plan)
+  proof loops_hold_their_assumptions(plan)
+
+  // Each section's loop is one of the groups, so that lemma applies to it.
+  prove every section in sections { plan.groups.has(section.own.group) }
   proof sections_join_up(sections, plan.assumptions)
   sections
 }

@@ -111,11 +111,7 @@ pub fn untangle(project: Project) -> Plan {
   }
 
   proof links_are_marked(project, order, all_marks)
-  prove every own in groups {
-    if own.stage != 1 { is_earliest(groups, all_marks, own) }
-  } by {
-    link_holds_group_back(needs_of(project), standings, order, groups, all_marks, own)
-  }
+  proof groups_are_earliest(needs_of(project), standings, order, groups, all_marks)
 
   proof no_stage_is_empty(groups, all_marks)
   proof places_go_with_ids(project, order, all_marks)

@@ -98,28 +98,63 @@ pub fn ranks(project: Project, leader_of: [Size]) -> List<Size> {
 
     invariant every done in 0..leader { assumes_only_as_needed(project, leader_of, rank_of, done) }
 
-    prove every task in indexes(leader_of.size) { task < leader_of.size }
-    members = indexes(leader_of.size).filter(task => leader_of[task] == leader)
-    costs = costs_within(project, members, cost)
-    undiscounted = costs_within(project, members, undiscounted_cost)
-    order = best_order(costs, undiscounted, unagreed.among(members))
-    proof pigeonhole_in_range(order, member => member, 0, members.size)
     spec before = rank_of
-    for member, task in members {
-      invariant every other in 0..leader_of.size {
-        leader_of[other] == leader or rank_of[other] == before[other]
-      }
-
-      invariant every done in 0..member { order.get(rank_of[members[done]]) == done }
-
-      rank_of[task] = order.find(member) else panic("an order has every task of its box")
-    }
-
-    proof tight_order_gives_ranks(project, leader_of, rank_of, leader, members, costs, order)
+    rank_box(project, unagreed, leader_of, leader, edit rank_of)
     proof other_boxes_stay(project, leader_of, before, rank_of, leader)
   }
 
   rank_of
+}
+
+// Ranks the tasks of one leader's box, and leaves the others alone.
+fn rank_box(
+  project: Project,
+  unagreed: Relation,
+  leader_of: [Size],
+  leader: Size,
+  edit rank_of: List<Size>,
+) {
+  proved require leader_of.size == rank_of.size == project.size()
+    and unagreed == unagreed_needs_of(project)
+  claim never panics
+  claim rank_of.size == leader_of.size
+  claim every task, own in leader_of { own == leader or rank_of[task] == (old rank_of)[task] }
+  claim assumes_only_as_needed(project, leader_of, rank_of, leader)
+  claim every a in 0..leader_of.size {
+    every b in 0..leader_of.size {
+      if leader_of[a] == leader and leader_of[b] == leader and unagreed.has(a, b) {
+        rank_of[b] < rank_of[a] or reaches(unagreed, b, a)
+      }
+    }
+  }
+
+  members = box_of(leader_of, leader)
+  costs = costs_within(project, members, cost)
+  undiscounted = costs_within(project, members, undiscounted_cost)
+  order = best_order(costs, undiscounted, unagreed.among(members))
+  proof pigeonhole_in_range(order, member => member, 0, members.size)
+  for member, task in members {
+    invariant every other, own in leader_of {
+      own == leader or rank_of[other] == (old rank_of)[other]
+    }
+
+    invariant every done in 0..member { order.get(rank_of[members[done]]) == done }
+
+    rank_of[task] = order.find(member) else panic("an order has every task of its box")
+  }
+
+  proof tight_order_gives_ranks(project, leader_of, rank_of, leader, members, costs, order)
+}
+
+fn box_of(leader_of: [Size], leader: Size) -> List<Size> {
+  claim never panics
+  claim result.size <= leader_of.size and result.all_distinct(task => task)
+  claim every task in result { task < leader_of.size and leader_of[task] == leader }
+  claim every task, own in leader_of {
+    if own == leader { result.has(Size(task)) }
+  }
+
+  indexes(leader_of.size).filter(task => leader_of[task] == leader)
 }
 
 fn costs_within(project: Project, members: [Size], cost_of: fn(Link) -> Cost) -> Costs {

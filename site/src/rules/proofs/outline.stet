@@ -7,6 +7,16 @@ proof fn groups_are_apart(plan: Plan) {
   }
 }
 
+proof fn loops_hold_their_assumptions(plan: Plan) {
+  claim every group in plan.groups {
+    every mark in plan.assumptions {
+      if group.holds(mark.row) { group.holds(mark.column) }
+    }
+  }
+
+  groups_are_apart(plan)
+}
+
 proof fn sections_join_up(sections: [Section], assumptions: [Mark]) {
   require are_row_by_row(assumptions)
   require every j, later in sections {

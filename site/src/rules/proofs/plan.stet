@@ -93,13 +93,12 @@ proof fn places_go_with_ids(project: Project, order: [Size], all_marks: [Mark]) 
   }
 }
 
-proof fn link_holds_group_back(
+proof fn groups_are_earliest(
   needs: Relation,
   standings: [Standing],
   order: [Size],
   groups: [Group],
   all_marks: [Mark],
-  own: Group,
 ) {
   require standings.size == needs.size() and has_every_mark(needs, order, all_marks)
   require every task in 0..standings.size {
@@ -114,27 +113,33 @@ proof fn link_holds_group_back(
     }
   }
 
-  require is_whole(line, own) and every group in groups { is_whole(line, group) }
+  require every group in groups { is_whole(line, group) }
   require every place in 0..order.size {
     any group in groups { group.holds(place) }
   }
 
-  require own.stage > 1 and is_held_back(needs, standings, order[own.start])
+  require every task, standing in standings {
+    standing.stage == 1 or (standing.stage > 1 and is_held_back(needs, standings, task))
+  }
 
-  claim is_earliest(groups, all_marks, own)
-
-  prove every row, a in order {
-    every column, b in order {
-      if needs.has(a, b)
-          and standings[a].leader == line[own.start].leader
-          and standings[b].stage == own.stage - 1 {
-        is_earliest(groups, all_marks, own)
+  claim every own in groups { is_earliest(groups, all_marks, own) } by {
+    prove own.stage == standings[order[own.start]].stage
+    if own.stage != 1 {
+      prove own.stage > 1 and is_held_back(needs, standings, order[own.start])
+      prove every row, a in order {
+        every column, b in order {
+          if needs.has(a, b)
+              and standings[a].leader == line[own.start].leader
+              and standings[b].stage == own.stage - 1 {
+            is_earliest(groups, all_marks, own)
+          }
+        }
+      } by {
+        prove own.holds(row)
+        prove every other in groups {
+          if other.holds(column) { other.stage == own.stage - 1 }
+        }
       }
-    }
-  } by {
-    prove own.holds(row)
-    prove every other in groups {
-      if other.holds(column) { other.stage == own.stage - 1 }
     }
   }
 }
