@@ -78,18 +78,6 @@ pub proof fn client_hears_of_every_backward_link(project: Project, row: Size, co
     }
   }
 
-  prove every mark in plan.marks {
-    if mark.cell == cell {
-      plan.order[mark.row] == plan.order[row] and plan.order[mark.column] == plan.order[column]
-    }
-  }
-
-  prove every mark in plan.marks {
-    if mark.cell == cell {
-      mark.row == row and mark.column == column and project.links.get(cell) == mark.link
-    }
-  }
-
   prove if project.links.has(cell) {
     any mark in plan.assumptions { mark.cell == cell and project.links.get(cell) == mark.link }
   }

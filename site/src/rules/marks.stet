@@ -77,10 +77,8 @@ pub fn marks(project: Project, order: [Size]) -> List<Mark> {
   var found = List<Mark>()
   for row in 0..order.size {
     invariant every above in 0..row { has_row(project, order, found, above, order.size) }
-    invariant are_row_by_row(found) and every mark in found { mark.row < row }
 
     for column in 0..order.size {
-      invariant every above in 0..row { has_row(project, order, found, above, order.size) }
       invariant are_row_by_row(found) and every mark in found { is_read_before(mark, row, column) }
 
       cell = project.cell(order[row], order[column])

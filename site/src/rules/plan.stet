@@ -114,7 +114,6 @@ pub fn untangle(project: Project) -> Plan {
   proof groups_are_earliest(needs_of(project), standings, order, groups, all_marks)
 
   proof no_stage_is_empty(groups, all_marks)
-  proof places_go_with_ids(project, order, all_marks)
   proof assumptions_are_needed(project, standings, order, all_marks)
   Plan {
     order,

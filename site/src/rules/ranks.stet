@@ -96,8 +96,6 @@ pub fn ranks(project: Project, leader_of: [Size]) -> List<Size> {
       }
     }
 
-    invariant every done in 0..leader { assumes_only_as_needed(project, leader_of, rank_of, done) }
-
     spec before = rank_of
     rank_box(project, unagreed, leader_of, leader, edit rank_of)
     proof other_boxes_stay(project, leader_of, before, rank_of, leader)

@@ -117,12 +117,7 @@ fn Costs.total(self, order: [Size]) -> Int {
   claim never panics
 
   var total = 0
-  for place, task in order {
-    invariant total + cost_of(self, order[place..]) == cost_of(self, order)
-    invariant 0 <= total <= place * max_tasks * 1_000_000_000_000
-
-    total += @of_going_first(task, order[place + 1..])
-  }
+  for place, task in order { total += @of_going_first(task, order[place + 1..]) }
 
   total
 }
@@ -195,7 +190,6 @@ fn leaning_on_agreed(costs: Costs, unagreed: Relation, take order: List<Size>) -
   claim never panics
 
   unagreed_costs = costs.only(unagreed)
-  prove has_links(unagreed_costs, unagreed)
   proof unagreed_links_decide(costs, unagreed, unagreed_costs, order)
   leaner = polished(unagreed_costs, order)
   proof unagreed_links_decide(costs, unagreed, unagreed_costs, leaner)
@@ -254,11 +248,9 @@ fn exact_order(costs: Costs) -> List<Size> {
   var least = List.filled(everyone + 1, 0)
   var opener = List.filled(everyone + 1, Size(0))
   for set in 1..everyone + 1 {
-    invariant least.size == everyone + 1 and opener.size == everyone + 1 and least[0] == 0
     invariant every done in 0..set { 0 <= least[done] <= done * max_tasks * 1_000_000_000_000 }
     invariant every done in 1..set { is_solved(costs, least, opener, done) }
 
-    prove every task in indexes(costs.size()) { task < exact_limit }
     members = indexes(costs.size()).filter(task => (set & (1 << task)) != 0)
     proof members_are_listed(indexes(costs.size()), set)
     proof set_has_a_member(costs.size(), set)
@@ -266,11 +258,6 @@ fn exact_order(costs: Costs) -> List<Size> {
     spec (least_before, opener_before) = (least, opener)
     least[set] = Int.max_value()
     for at, task in members {
-      invariant least.size == everyone + 1 and opener.size == everyone + 1
-      invariant every done in 0..set {
-        least[done] == least_before[done] and opener[done] == opener_before[done]
-      }
-
       invariant every tried in members[..at] {
         least[set] <= cost_from(costs, least_before, set, tried)
       }
@@ -291,7 +278,6 @@ fn exact_order(costs: Costs) -> List<Size> {
     proof stays_solved(costs, least_before, opener_before, least, opener, set)
   }
 
-  prove everyone < 4096 and opener.size == everyone + 1
   proof solved_is_cheapest(costs, least, opener, everyone)
   var order = List<Size>(), left = everyone
   while left != 0 {
@@ -403,14 +389,12 @@ fn cheapest_place(costs: Costs, others: [Size], task: Size, current: Size) -> Si
 
   var cost_at: List<Int> = [0]
   for place, other in others {
-    invariant cost_at.size == place + 1
     invariant cost_at[place].abs() <= place * 1_000_000_000_000
     invariant every at, cost in cost_at {
       cost
         == added_cost(costs, others[..at], task, others[at..]) - added_cost(costs, [], task, others)
     }
 
-    proof step_past(costs, others, task, place)
     cost_at.push(cost_at[place] + costs.rows[other][task] - costs.rows[task][other])
   }
 

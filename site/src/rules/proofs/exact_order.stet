@@ -51,7 +51,6 @@ proof fn set_has_a_member(size: Size, set: Int) {
 
   last = Size(size - 1)
   if has_task(set, last) { return }
-  prove set < 1 << last by bits
   set_has_a_member(last, set)
 }
 
@@ -74,7 +73,6 @@ proof fn without_task(size: Size, set: Int, task: Size) {
     members_of(size, set) == members_of(size, rest)
   }
 
-  clearing_a_bit(set, task, task)
   if size == 0 { return }
   clearing_a_bit(set, task, Size(size - 1))
   without_task(Size(size - 1), set, task)
@@ -116,7 +114,6 @@ proof fn members_of_extremes(size: Size, all: Size) {
 
   if size == 0 { return }
   last = Size(size - 1)
-  prove has_task((1 << all) - 1, last) by bits
   members_of_extremes(last, all)
 }
 
@@ -136,13 +133,6 @@ proof fn cost_of_opening(costs: Costs, set: Int, first: Size, others: [Size]) {
   claim cost_of(costs, [first] + others)
     == members_of(costs.size(), set).sum(source => price(costs, first, source))
       + cost_of(costs, others)
-
-  permutation_sum(
-    [first] + others,
-    members_of(costs.size(), set),
-    source => price(costs, first, source),
-  )
-  prove ([first] + others)[1..] == others
 }
 
 proof fn unwound_costs_least(costs: Costs, least: [Int], opener: [Size], set: Int) {
@@ -151,7 +141,6 @@ proof fn unwound_costs_least(costs: Costs, least: [Int], opener: [Size], set: In
   claim cost_of(costs, unwound(opener, set)) == least[set]
   decreases set
 
-  members_of_extremes(costs.size(), costs.size())
   if set == 0 { return }
   prove is_solved(costs, least, opener, set)
   without_task(costs.size(), set, opener[set])

@@ -39,18 +39,13 @@ proof fn sections_join_up(sections: [Section], assumptions: [Mark]) {
   // The last section has the assumptions from some point on, and the others have those before it.
   cut = count_above(assumptions, last.own.group.start)
   (above, below) = (assumptions[..cut], assumptions[cut..])
-  prove assumptions == above + below
   prove every section in sections[..sections.size - 1] {
     section.assumptions == above.filter(mark => section.own.group.holds(mark.row))
   } by {
     filter_none(below, mark => section.own.group.holds(mark.row))
-    filter_join(above, below, mark => section.own.group.holds(mark.row))
   }
 
-  filter_none(above, mark => last.own.group.holds(mark.row))
   filter_all(below, mark => last.own.group.holds(mark.row))
-  filter_join(above, below, mark => last.own.group.holds(mark.row))
-  prove last.assumptions == below
   sections_join_up(sections[..sections.size - 1], above)
 }
 

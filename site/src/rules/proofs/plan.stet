@@ -77,19 +77,6 @@ proof fn links_are_marked(project: Project, order: [Size], all_marks: [Mark]) {
   } by {
     spec cell = Cell { task: project.tasks[a].id, source: project.tasks[b].id }
     prove project.links.has(cell)
-    prove every mark in all_marks {
-      if mark.cell == cell { order[mark.row] == a and order[mark.column] == b }
-    }
-  }
-}
-
-proof fn places_go_with_ids(project: Project, order: [Size], all_marks: [Mark]) {
-  require is_order_of(project, order)
-  require every mark in all_marks { is_faithful(project, order, mark) }
-  claim have_one_place_each(all_marks)
-
-  prove every i, a in order {
-    every j, b in order { (project.tasks[a].id == project.tasks[b].id) == (i == j) }
   }
 }
 
@@ -123,9 +110,7 @@ proof fn groups_are_earliest(
   }
 
   claim every own in groups { is_earliest(groups, all_marks, own) } by {
-    prove own.stage == standings[order[own.start]].stage
     if own.stage != 1 {
-      prove own.stage > 1 and is_held_back(needs, standings, order[own.start])
       prove every row, a in order {
         every column, b in order {
           if needs.has(a, b)
@@ -135,7 +120,6 @@ proof fn groups_are_earliest(
           }
         }
       } by {
-        prove own.holds(row)
         prove every other in groups {
           if other.holds(column) { other.stage == own.stage - 1 }
         }
@@ -148,10 +132,6 @@ proof fn no_stage_is_empty(groups: [Group], all_marks: [Mark]) {
   require every i in 1..groups.size { groups[i - 1].stage <= groups[i].stage }
   require every own in groups { is_earliest(groups, all_marks, own) }
   claim are_in_stages(groups)
-
-  prove every j in 0..groups.size {
-    every i in 0..=j { groups[i].stage <= groups[j].stage }
-  }
 }
 
 // Whether the tasks of each box come in the order of their ranks.
@@ -195,7 +175,6 @@ proof fn assumptions_are_needed(
     if mark.row < mark.column { follows(all_marks, mark.column, mark.row) }
   } by {
     (task, source) = (order[mark.row], order[mark.column])
-    prove has_link(project, task, source) and rank_of[task] <= rank_of[source]
     prove assumes_only_as_needed(project, leader_of, rank_of, leader_of[task])
     ranks_become_places(project, leader_of, rank_of, order, all_marks, mark.column, mark.row)
   }

@@ -45,7 +45,6 @@ proof fn followers_build_on(
 
   if end == place + 1 { return }
   followers_build_on(project, leader_of, rank_of, members, costs, order, place, Size(end - 1))
-  prove order[place + 1..end][..end - place - 2] == order[place + 1..end - 1]
   prove if needs_any(
     costs,
     order[end - 1],
@@ -78,11 +77,6 @@ proof fn tight_order_gives_ranks(
 
   claim assumes_only_as_needed(project, leader_of, rank_of, leader)
 
-  prove every place, member in order {
-    order.get(rank_of[members[member]]) == member and rank_of[members[member]] == place
-  }
-
-  prove is_ranked_by(project, leader_of, rank_of, members, costs, order)
   prove every a, task in members {
     every b, source in members {
       if has_link(project, task, source) and rank_of[task] < rank_of[source] {
@@ -91,8 +85,6 @@ proof fn tight_order_gives_ranks(
     }
   } by {
     (place, end) = (rank_of[task], rank_of[source])
-    prove order[place + 1..][end - place - 1] == b
-      and order[place + 1..][..end - place - 1] == order[place + 1..end]
     prove needs_any(costs, b, followers_of(costs, a, order[place + 1..end]))
     followers_build_on(project, leader_of, rank_of, members, costs, order, place, end)
   }

@@ -19,13 +19,6 @@ spec fn has_found(all_marks: [Mark], assumption: Mark, ids: [Int], done: Size) -
     }
 }
 
-// Once a row's marks are all done, its task has been found if it follows from the assumption.
-proof fn row_is_settled(all_marks: [Mark], assumption: Mark, done: Size, row: Size) {
-  require are_row_by_row(all_marks) and done <= all_marks.size
-  require done == all_marks.size or row < all_marks[done].row
-  claim is_reached(all_marks, assumption, done, row) == follows(all_marks, row, assumption.row)
-}
-
 proof fn one_more_mark(all_marks: [Mark], assumption: Mark, ids: [Int], at: Size) {
   require are_row_by_row(all_marks) and have_one_place_each(all_marks)
   require all_marks.has(assumption) and at < all_marks.size
@@ -41,14 +34,10 @@ proof fn one_more_mark(all_marks: [Mark], assumption: Mark, ids: [Int], at: Size
     has_found(all_marks, assumption, ids, Size(at + 1))
   }
 
-  if mark.column < mark.row {
-    row_is_settled(all_marks, assumption, at, mark.column)
-    prove ids.has(mark.cell.source) == follows(all_marks, mark.column, assumption.row)
-  }
-
-  prove every other in all_marks {
-    is_reached(all_marks, assumption, Size(at + 1), other.row)
-      == (is_reached(all_marks, assumption, at, other.row) or (is_new and other.row == mark.row))
+  // A forward mark's source is in an earlier row, whose marks are all done, so it's been found if
+  // it ever will be.
+  prove if mark.column < mark.row {
+    ids.has(mark.cell.source) == follows(all_marks, mark.column, assumption.row)
   }
 }
 
@@ -63,8 +52,6 @@ proof fn pass_is_over(all_marks: [Mark], assumption: Mark, ids: [Int], done: Siz
   claim every mark in all_marks {
     ids.has(mark.cell.task)
       == (mark.row <= assumption.column and follows(all_marks, mark.row, assumption.row))
-  } by {
-    if mark.row <= assumption.column { row_is_settled(all_marks, assumption, done, mark.row) }
   }
 
   claim ids.has(assumption.cell.source)

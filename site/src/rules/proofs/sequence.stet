@@ -18,14 +18,6 @@ proof fn cost_with_task(costs: Costs, earlier: [Size], task: Size, later: [Size]
   }
 }
 
-proof fn step_past(costs: Costs, others: [Size], task: Size, place: Size) {
-  require place < others.size
-  claim added_cost(costs, others[..place + 1], task, others[place + 1..])
-    == added_cost(costs, others[..place], task, others[place..])
-      + price(costs, others[place], task)
-      - price(costs, task, others[place])
-}
-
 // A task that needs none of `late` can overtake them, which saves what their links to it cost.
 proof fn overtaking(costs: Costs, kept: [Size], late: [Size], task: Size, rest: [Size]) {
   require every source in late { price(costs, task, source) == 0 }
@@ -39,7 +31,6 @@ proof fn overtaking(costs: Costs, kept: [Size], late: [Size], task: Size, rest: 
 
   cost_with_task(costs, kept + late, task, rest)
   cost_with_task(costs, kept, task, late + rest)
-  prove late.sum(other => price(costs, task, other)) == 0
   prove cost_of(costs, after) + late.sum(other => price(costs, other, task))
     == cost_of(costs, before)
 }
@@ -51,12 +42,8 @@ proof fn taking_one(costs: Costs, order: [Size], left: [Size], next: Size) {
   claim is_order(costs, order + [next] + rest) and rest.size < left.size
 
   at = left.find(next) else return
-  prove left == left[..at] + [next] + left[at + 1..]
-  prove every i in 0..left.size { (order + left)[order.size + i] == left[i] }
   filter_all(left[..at], task => task != next)
   filter_all(left[at + 1..], task => task != next)
-  prove rest == left[..at] + left[at + 1..]
-  prove is_permutation(order + [next] + rest, order + left)
 }
 
 proof fn one_more_follows(costs: Costs, task: Size, later: [Size], at: Size) {

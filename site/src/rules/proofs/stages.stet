@@ -59,19 +59,4 @@ proof fn round_makes_headway(reach: Relation, stages: [Int], next: [Int]) {
   } by {
     waits_for_more(reach, task, source, size)
   }
-
-  prove every task, stage in next { stages[task] <= stage <= awaited(reach, task, size) + 1 }
-  room_shrinks(stages, next, size)
-}
-
-proof fn room_shrinks(stages: [Int], next: [Int], size: Size) {
-  require stages.size == next.size
-    and every task, stage in next { stages[task] <= stage <= size + 1 }
-  claim 0
-    <= next.sum(stage => size + 1 - stage)
-    <= stages.sum(stage => size + 1 - stage) - Int(next != stages)
-
-  if next.size > 0 {
-    room_shrinks(stages[..next.size - 1], next[..next.size - 1], size)
-  }
 }
