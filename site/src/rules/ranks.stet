@@ -1,11 +1,10 @@
 // What it costs to replace a link with an assumption, and so which task of a box goes first.
 part proofs/ranks
 
+import ./costs { Cost, Costs, cost_unit, followers_of, is_order, is_tight, needs_any, price }
 import ./project { Cell, Link, Project, max_tasks }
 import ./reach { Relation, reaches }
-import ./sequence {
-  Cost, Costs, best_order, cost_unit, followers_of, indexes, is_order, is_tight, needs_any, price,
-}
+import ./sequence { best_order, indexes }
 
 // Which task needs which by a link that isn't agreed, whether it's open or ruled out.
 pub fn unagreed_needs_of(project: Project) -> Relation {

@@ -55,7 +55,8 @@ test "a long circle is broken only at its weakest link" {
 
 test "polishing moves two tasks together, where moving either alone wouldn't help" {
   // 1 needs 0 and 3 needs 2. The link from 0 to 3 is backward, though it's in no circle.
-  costs = Costs { rows: [[0, 0, 0, 1], [9, 0, 0, 0], [0, 0, 0, 0], [0, 0, 9, 0]] }
+  rows = [[0, 0, 0, 1], [9, 0, 0, 0], [0, 0, 0, 0], [0, 0, 9, 0]]
+  costs = Costs.of(4, (task, source) => rows[task][source])
   expect settled(costs, [0, 1, 2, 3]) == [0, 1, 2, 3]
   expect polished(costs, [0, 1, 2, 3]) == [2, 3, 0, 1]
 }

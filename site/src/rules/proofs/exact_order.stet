@@ -1,5 +1,5 @@
 // Why `exact_order` finds a cheapest order. A set of tasks is a number with a bit for each.
-part of sequence
+part of exact_order
 
 spec fn has_task(set: Int, task: Size) -> Bool { (set & (1 << task)) != 0 }
 
