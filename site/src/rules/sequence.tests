@@ -1,4 +1,6 @@
 fn drawn_costs(size: Size, seed: u16, percent: Int) -> Costs {
+  require size <= max_tasks
+
   var rng = random.new(seed)
   Costs.of(size, (a, b) => if a != b and rng.below(100) < percent {
     [1, 3, 9][rng.below(3)]
