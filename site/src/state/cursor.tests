@@ -34,6 +34,15 @@ test "the keys paint, and the cursor follows its link when the rows move" {
   expect drawn_links(tab, ".strong") == ["A < C"]
 }
 
+test "the left arrow steps back, and the keys redo what they've undone" {
+  tab = open_sketch(["...", "...", "..."], is_untangled: false)
+  tab.press_in(css(".board"), "down")
+  for key in ["down", "down", "right", "right", "left", "space", "ctrl+z"] { tab.press(key) }
+  expect drawn_links(tab) == []
+  tab.press("ctrl+shift+z")
+  expect drawn_links(tab) == ["C < B"]
+}
+
 test "Escape, or a change of order, drops a stroke that's under way" {
   tab = open_sketch(["...", "...", "..."])
   point_at_cell(tab, 2, 0)

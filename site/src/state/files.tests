@@ -79,5 +79,7 @@ test "a file that can't be read is explained, and changes nothing" {
   expect tab.has_text(css(".toast"), "a CSV file in UTF-8")
   choose(tab, "grid.csv", ",A,B\nA,,9\nB,,".bytes)
   expect tab.has_text(css(".toast"), "The row “A” has “9”")
+  choose(tab, "huge.csv", ",A\nA,\n".pad_end(5_000_001).bytes)
+  expect tab.has_text(css(".toast"), "huge.csv wasn't opened. It's too large.")
   expect tab.value("Project title") == "Lakeside library" and tab.is_disabled("Undo")
 }

@@ -1,4 +1,4 @@
-import test_tabs { css }
+import test_tabs { css, open_tab }
 import ../helpers {
   click_cell, drawn_links, open_sketch, point_at_cell, point_of, rows, rows_under,
 }
@@ -55,6 +55,19 @@ test "the eraser clears only what it crosses" {
   point_at_cell(tab, 2, 1)
   tab.pointer_up()
   expect drawn_links(tab) == ["B < A"]
+}
+
+test "a stroke paints the tasks that it crossed, though another tab removes one on the way" {
+  tab = open_sketch(["....", "....", "....", "...."], is_untangled: false)
+  other = open_tab("/")
+  point_at_cell(tab, 3, 0)
+  tab.pointer_down()
+  point_at_cell(tab, 3, 2)
+  other.click("Tasks")
+  other.click("Remove B")
+  expect rows(tab) == ["A", "C", "D"]
+  tab.pointer_up()
+  expect drawn_links(tab) == ["D < A", "D < C"]
 }
 
 test "a tap paints, but a touch that's interrupted doesn't" {
