@@ -112,7 +112,6 @@ pub fn untangle(project: Project) -> Plan {
 
   proof links_are_marked(project, order, all_marks)
   proof groups_are_earliest(needs_of(project), standings, order, groups, all_marks)
-
   proof no_stage_is_empty(groups, all_marks)
   proof assumptions_are_needed(project, standings, order, all_marks)
   Plan {
