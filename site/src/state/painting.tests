@@ -80,3 +80,10 @@ test "a tap paints, but a touch that's interrupted doesn't" {
   tab.finger_up()
   expect drawn_links(tab) == ["B < A"]
 }
+
+test "a double click paints no other link, though its first click moves the rows" {
+  tab = open_sketch(["...", "...", "..."])
+  point_at_cell(tab, 0, 1)
+  tab.double_click(css(".board"))
+  expect drawn_links(tab) == ["A < B"]
+}
