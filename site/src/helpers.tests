@@ -17,6 +17,10 @@ pub fn open_project(project: Project, is_untangled: Bool = true) -> BrowserTab {
   tab
 }
 
+pub fn saved_project(tab: BrowserTab) -> Project {
+  json.try_decode<Project>(tab.stored(:local, "project") else "") else panic("nothing is saved")
+}
+
 // The point of the board that's in the middle of a cell.
 pub fn point_of(tab: BrowserTab, row: Int, column: Int) -> (F64, F64) {
   side = tab.bounding_box(css(".board")).width / F64(tab.count(css(".row-name")))

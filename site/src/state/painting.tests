@@ -1,6 +1,6 @@
-import test_tabs { css, open_tab }
+import test_tabs { css, open_tab, wait }
 import ../helpers {
-  click_cell, drawn_links, open_sketch, point_at_cell, point_of, rows, rows_under,
+  click_cell, drawn_links, open_sketch, point_at_cell, point_of, rows, rows_under, saved_project,
 }
 
 with test_tabs
@@ -86,4 +86,39 @@ test "a double click paints no other link, though its first click moves the rows
   point_at_cell(tab, 0, 1)
   tab.double_click(css(".board"))
   expect drawn_links(tab) == ["A < B"]
+}
+
+type Mover = click | key | switch_order | there_and_back | answer | removal | other_tab
+
+test "whatever moves the rows, a press paints nothing until they rest, and then what's shown" {
+  tab = open_sketch([".w..", "s...", "...m", "...."])
+  match each(Mover.all) {
+    :click => click_cell(tab, 0, 2)
+    :key => for key in ["down", "right", "right", "space"] { tab.press_in(css(".board"), key) }
+    :switch_order => tab.press("u")
+    :there_and_back => {
+      tab.press("u")
+      wait(600ms)
+      tab.press("u")
+    }
+    :answer => tab.click("Can't assume: A without B")
+    :removal => {
+      tab.click("Tasks")
+      tab.click("Remove A")
+    }
+    :other_tab => open_tab("/").click("Can't assume: A without B")
+  }
+
+  var project = saved_project(tab)
+  for _ in 0..2 {
+    click_cell(tab, 2, 0)
+    expect saved_project(tab) == project
+    wait(600ms)
+  }
+
+  shown =
+    rows(tab).map(name => project.tasks.find_where(it => it.name == name) else panic("{name}"))
+  click_cell(tab, 2, 0)
+  project.paint(project.cell(shown[2], shown[0]), :medium)
+  expect saved_project(tab) == project
 }
