@@ -4,15 +4,33 @@ import ../rules/project { Cell, Strength }
 import ../rules/spots { Spot, line }
 import ./workspace
 
+// This matches --slide in style.css.
+const slide_time = 700ms
+
 pub data Stroke { pointer: Int, last: Spot, cells: List<Cell> }
 
 // With no strength, the brush is an eraser.
 pub var brush: Strength? = :medium
 pub var stroke: Stroke? = none
 
+// The tasks' ids from top to bottom, and what they were when the rows last came to rest.
+live row_ids = workspace.shown_order.map(task => workspace.project.tasks[task].id)
+var resting_ids: List<Int>? = @row_ids
+
+task wait_for_rows {
+  restart on @row_ids
+
+  if @resting_ids == @row_ids { return }
+  @resting_ids = none
+  await sleep(slide_time)
+  @resting_ids = @row_ids
+}
+
 pub fn choose_brush(strength: Strength?) { @brush = strength }
 
 pub fn begin_stroke(pointer: Int, spot: Spot) {
+  // While the rows slide, the cell at a spot isn't the one that was aimed at.
+  if @resting_ids != @row_ids { return }
   cell = workspace.cell_at(spot) else return
   @stroke = Stroke { pointer, last: spot, cells: [cell] }
 }

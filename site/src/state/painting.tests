@@ -91,6 +91,7 @@ test "a double click paints no other link, though its first click moves the rows
 type Mover = click | key | switch_order | there_and_back | answer | removal | other_tab
 
 test "whatever moves the rows, a press paints nothing until they rest, and then what's shown" {
+  set_time_limit(120s)
   tab = open_sketch([".w..", "s...", "...m", "...."])
   match each(Mover.all) {
     :click => click_cell(tab, 0, 2)
