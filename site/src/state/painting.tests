@@ -1,7 +1,9 @@
 import test_tabs { css, open_tab, wait }
 import ../helpers {
-  click_cell, drawn_links, open_sketch, point_at_cell, point_of, rows, rows_under, saved_project,
+  click_cell, drawn_links, open_project, open_sketch, point_at_cell, point_of, rows, rows_under,
+  saved_project,
 }
+import ../rules/helpers as projects
 
 with test_tabs
 
@@ -122,4 +124,13 @@ test "whatever moves the rows, a press paints nothing until they rest, and then 
   click_cell(tab, 2, 0)
   project.paint(project.cell(shown[2], shown[0]), :medium)
   expect saved_project(tab) == project
+}
+
+test "a stroke that runs on into the panel paints none of the columns that are out of sight" {
+  tab = open_project(projects.tangle(50, 0, 0), is_untangled: false)
+  tab.point_at(css(".sheet"), 800.0, 160.0)
+  tab.pointer_down()
+  tab.point_at(css("aside"), 150.0, 204.0)
+  tab.pointer_up()
+  expect saved_project(tab).links.keys().map(cell => cell.source) == [29, 30, 31]
 }
