@@ -134,3 +134,29 @@ test "a stroke that runs on into the panel paints none of the columns that are o
   tab.pointer_up()
   expect saved_project(tab).links.keys().map(cell => cell.source) == [29, 30, 31]
 }
+
+test "a stroke off any side of a scrolled grid paints just the cells on its way that can be seen" {
+  set_time_limit(120s)
+  var project = projects.tangle(50, 0, 0)
+  tab = open_project(project, is_untangled: false)
+  tab.scroll_by(css(".sheet"), 200.0, 300.0)
+  wait(1s)
+  (down, right) = each((0, 1), (0, -1), (1, 0), (-1, 0), (-1, -1))
+  [sheet, corner, board] = [".sheet", ".corner", ".board"].map(it => tab.bounding_box(css(it)))
+    else panic("there are three")
+  side = board.width / 50.0
+  for step in 0..=19 {
+    (row, column) = (26 + down * min(step, 14), 24 + right * step)
+    (x, y) = (board.x + (F64(column) + 0.5) * side, board.y + (F64(row) + 0.5) * side)
+    if corner.x + corner.width < x < sheet.x + sheet.width
+        and corner.y + corner.height < y < sheet.y + sheet.height {
+      project.paint(project.cell(row, column), :medium)
+    }
+
+    tab.point_at(css(".sheet"), x - sheet.x, y - sheet.y)
+    if step == 0 { tab.pointer_down() }
+  }
+
+  tab.pointer_up()
+  expect saved_project(tab) == project
+}
