@@ -35,11 +35,12 @@ pub fn begin_stroke(pointer: Int, spot: Spot) {
   @stroke = Stroke { pointer, last: spot, cells: [cell] }
 }
 
-pub fn extend_stroke(pointer: Int, spot: Spot) {
+// A drag can run past the visible edge of a grid that scrolls, and paints nothing there.
+pub fn extend_stroke(pointer: Int, spot: Spot, is_in_sight: fn(Spot) -> Bool) {
   if edit @stroke is some(stroke) and stroke.pointer == pointer {
     for crossed in line(stroke.last, spot) {
       cell = workspace.cell_at(crossed) else continue
-      if not stroke.cells.has(cell) { stroke.cells.push(cell) }
+      if is_in_sight(crossed) and not stroke.cells.has(cell) { stroke.cells.push(cell) }
     }
 
     stroke.last = spot

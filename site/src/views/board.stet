@@ -1,4 +1,5 @@
 // The square part of the grid: its boxes, its diagonal and its marks.
+import browser
 import ../rules/marks { Mark }
 import ../rules/outline { loop_at, loops_of }
 import ../rules/project { Cell }
@@ -57,7 +58,15 @@ fn press_pointer(event: PointerEvent) {
 
 fn move_pointer(event: PointerEvent) {
   cursor.point_at(workspace.cell_at(spot_under(event)))
-  painting.extend_stroke(event.id, spot_under(event))
+  painting.extend_stroke(event.id, spot_under(event), spot => is_in_sight(event, spot))
+}
+
+// Whether the middle of a spot shows, and isn't scrolled away or behind the names.
+fn is_in_sight(event: PointerEvent, spot: Spot) -> Bool {
+  side = event.width / F64(workspace.project.size())
+  x = event.client_x - event.x + (F64(spot.column) + 0.5) * side
+  y = event.client_y - event.y + (F64(spot.row) + 0.5) * side
+  document.element_from_point(x, y)?.closest(".board") is not none
 }
 
 fn spot_under(event: PointerEvent) -> Spot {
