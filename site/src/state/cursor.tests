@@ -1,5 +1,5 @@
 import test_tabs { BrowserTab, css }
-import ../helpers { drawn_links, open_sketch, point_at_cell, rows, rows_under }
+import ../helpers { click_cell, drawn_links, open_sketch, point_at_cell, rows, rows_under }
 
 with test_tabs
 
@@ -51,6 +51,17 @@ test "Escape, or a change of order, drops a stroke that's under way" {
   tab.press(each("escape", "u"))
   tab.pointer_up()
   expect drawn_links(tab) == []
+}
+
+test "Space doesn't erase the assumption whose card the pointer happens to be on" {
+  tab = open_sketch([".m.", "s..", "..."])
+  tab.type("What A assumes about B", "Two doors")
+  tab.click("Agreed: A without B")
+  click_cell(tab, 2, 0)
+  tab.hover(css(".assumption"))
+  tab.press("space")
+  expect drawn_links(tab) == ["A < B", "B < A", "C < A"]
+  expect tab.value("What A assumes about B") == "Two doors"
 }
 
 test "the help opens and closes" {
