@@ -64,6 +64,22 @@ test "Space doesn't erase the assumption whose card the pointer happens to be on
   expect tab.value("What A assumes about B") == "Two doors"
 }
 
+test "wherever the pointer goes in the panel, the keys paint the cell that the arrows chose" {
+  set_time_limit(120s)
+  tab = open_sketch([".w.", "s..", "..."], is_untangled: false)
+  (panel, target) = each(("Assumptions", ".assumption"), ("Work order", ".loop .step:last-child"))
+  tab.click(panel)
+  tab.focus(css(".board"))
+  interrupted = each(0..4)
+  for at, key in ["down", "down", "down", "space"] {
+    if at == interrupted { tab.hover(css(target)) }
+    tab.press(key)
+  }
+
+  expect caption(tab) == "C needs A. This medium link flows forward."
+  expect drawn_links(tab, ".medium") == ["C < A"] and tab.count(css(".link")) == 3
+}
+
 test "the help opens and closes" {
   tab = open_sketch(["..", ".."])
   tab.press("?")
