@@ -46,9 +46,9 @@ view Card(mark: Mark) {
   <li
     class="assumption {mark.link.answer.name}"
     class.current={cursor.cell == mark.cell}
-    on.pointerenter={cursor.point_at(mark.cell)}
+    on.pointerenter={cursor.preview(mark.cell)}
     on.pointerleave={cursor.leave(mark.cell)}
-    on.focusin={cursor.point_at(mark.cell)}
+    on.focusin={cursor.preview(mark.cell)}
     on.focusout={cursor.leave(mark.cell)}
   >
     <div class="title">

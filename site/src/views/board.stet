@@ -42,7 +42,7 @@ fn press(event: KeyEvent) {
     "ArrowDown" => cursor.step(1, 0)
     "ArrowLeft" => cursor.step(0, -1)
     "ArrowRight" => cursor.step(0, 1)
-    " " | "Enter" => if not event.repeat and cursor.cell is some(cell) { painting.dab(copy cell) }
+    " " | "Enter" => if not event.repeat and cursor.resume() is some(cell) { painting.dab(cell) }
     else => return
   }
 

@@ -45,7 +45,7 @@ view Step(place: Size) {
 
   <li
     class="step"
-    on.pointerenter={cursor.point_at(own_cell)}
+    on.pointerenter={cursor.preview(own_cell)}
     on.pointerleave={cursor.leave(own_cell)}
   >
     {task.label()}
