@@ -88,4 +88,10 @@ test "a grid that could be misread is refused, with the reason" {
   expect refusal(",A\n" + "A,\n".repeat(81)) == "It has more than 80 tasks."
 }
 
+test "numbered tasks whose rows were sorted, but not their columns, are refused" {
+  expect refusal(",1,2,3\n3,,x,\n1,,,\n2,x,,").ends_with("column 2 should be “3”.")
+  expect refusal(",1,2,3\n1 Base,,,\n3 Roof,,x,\n2 Walls,x,,")
+    .ends_with("column 3 should be “3 Roof”.")
+}
+
 test "no text makes the reader panic" (text: Text) { _ = refusal(text) }
