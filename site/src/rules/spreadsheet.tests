@@ -1,6 +1,8 @@
+import random
 import ./examples { Example }
 import ./helpers { sketch, tangle }
 import ./plan { untangle }
+import ./project { Cell }
 
 fn links_by_name(project: Project) -> List<Text> {
   project.links
@@ -92,6 +94,42 @@ test "numbered tasks whose rows were sorted, but not their columns, are refused"
   expect refusal(",1,2,3\n3,,x,\n1,,,\n2,x,,").ends_with("column 2 should be “3”.")
   expect refusal(",1,2,3\n1 Base,,,\n3 Roof,,x,\n2 Walls,x,,")
     .ends_with("column 3 should be “3 Roof”.")
+}
+
+test "however a grid is labeled and sorted, it's read with its own links or not at all" (
+  seed: u16,
+) {
+  // Each pair is a task's name and its column's heading, with # for its number.
+  (name, heading) = each(
+    ("Task #", "task #"),
+    ("#", "#"),
+    ("0#", "#"),
+    ("# Walls", "#"),
+    ("#. Walls", "#"),
+    ("#) Walls", "#) Walls"),
+  )
+
+  size = 2 + seed % 3
+  var project = tangle(size, 50, seed), rng = random.new(seed)
+  for id in 1..=size { project.rename_task(id, name.replace("#", "{id}")) }
+  var rows = List.filled_by(size, i => i + 1), columns = copy rows
+  rng.shuffle(edit rows)
+  if rng.below(2) == 0 { rng.shuffle(edit columns) }
+
+  var text = columns.map(id => ",{heading.replace("#", "{id}")}").join("")
+  for task in rows {
+    text.add("\n{project.name_of(task)}")
+    for source in columns {
+      text.add(",{project.links.get(Cell { task, source })?.strength.name else ""}")
+    }
+  }
+
+  again = read(text) catch _ {
+    expect rows != columns
+    return
+  }
+
+  expect links_by_name(again) == links_by_name(project)
 }
 
 test "no text makes the reader panic" (text: Text) { _ = refusal(text) }
