@@ -68,12 +68,26 @@ fn check_headings(headings: [Text], names: [Text]) {
       fail Unreadable { reason: "The column “{heading}” has no row." }
     }
 
-    if unicode.name_key(heading) != unicode.name_key(name) and heading != "{column + 1}" {
+    if unicode.name_key(heading) != unicode.name_key(name)
+        and not is_number_of(heading, column, names) {
       fail Unreadable {
         reason: "The columns have to be in the same order as the rows, so column {column + 2} should be “{name}”.",
       }
     }
   }
+}
+
+// A number stands for the task that goes by it. Only if there's none does it count the rows.
+fn is_number_of(heading: Str, row: Size, names: [Text]) -> Bool {
+  number = heading.parse_digits(10) else return false
+  own_number(names[row]) == number
+    or (number == row + 1 and names.all(name => own_number(name) != number))
+}
+
+// The 3 of “3”, “3 Roof” or “3. Roof”, but not of “3D model” or “3.1 Tiles”.
+fn own_number(name: Str) -> Int? {
+  word = name.cut(' ').0
+  (word.strip_suffix(".") else word.strip_suffix(")") else word).parse_digits(10)
 }
 
 fn read_links(edit project: Project, task: Size, cells: [Text]) {

@@ -96,6 +96,10 @@ test "numbered tasks whose rows were sorted, but not their columns, are refused"
     .ends_with("column 3 should be “3 Roof”.")
 }
 
+test "numbered columns count the rows, where the names only happen to begin with digits" {
+  expect links_by_name(read(",1,2\n2D plans,,\n1.1 Survey,x,")) == ["1.1 Survey < 2D plans: medium"]
+}
+
 test "however a grid is labeled and sorted, it's read with its own links or not at all" (
   seed: u16,
 ) {
@@ -106,7 +110,7 @@ test "however a grid is labeled and sorted, it's read with its own links or not 
     ("0#", "#"),
     ("# Walls", "#"),
     ("#. Walls", "#"),
-    ("#) Walls", "#) Walls"),
+    ("#) Walls", "#"),
   )
 
   size = 2 + seed % 3
