@@ -71,6 +71,12 @@ test "a downloaded grid opens again, even if its title begins as a project file 
   expect other.count(css(".link .strong")) == 1
 }
 
+test "so does one that a spreadsheet has saved again, without the quotes round that title" {
+  tab = open_tab("/")
+  choose(tab, "grid.csv", "\u{feff}\{Client} fit-out,A,B\r\nA,,3\r\nB,,\r\n".bytes)
+  expect tab.value("Project title") == "\{Client} fit-out"
+}
+
 test "a file that can't be read is explained, and changes nothing" {
   tab = open_tab("/")
   choose(tab, "other.json", `{"name": "something else"}`.bytes)
