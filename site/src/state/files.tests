@@ -1,5 +1,7 @@
+import json
 import test_tabs { BrowserTab, css, open_tab, wait }
-import ../helpers { drawn_links, open_sketch }
+import ../helpers { drawn_links, open_sketch, saved_project }
+import ../rules/helpers as projects
 
 with test_tabs
 
@@ -75,6 +77,15 @@ test "so does one that a spreadsheet has saved again, without the quotes round t
   tab = open_tab("/")
   choose(tab, "grid.csv", "\u{feff}\{Client} fit-out,A,B\r\nA,,3\r\nB,,\r\n".bytes)
   expect tab.value("Project title") == "\{Client} fit-out"
+}
+
+test "a good file of either kind opens, whatever it's called and however it begins" {
+  var project = projects.sketch([".s", ".."])
+  project.title = each("Shed", "\{}", "[Draft]", "null")
+  text = each("{project.title};A;B\nA;;3\nB;;", json.encode(project))
+  tab = open_tab("/")
+  choose(tab, "file.txt", "{each("", "\u{feff}\n")}{text}".bytes)
+  expect tab.count(css(".toast")) == 0 and saved_project(tab) == project
 }
 
 test "a file that can't be read is explained, and changes nothing" {
