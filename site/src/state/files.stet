@@ -43,9 +43,13 @@ fn read(file: File) -> Project {
   if Files.size(file) > max_file_bytes { fail Unreadable { reason: "It's too large." } }
   text = await Files.read_text(file)
     else fail Unreadable { reason: "It has to be a project file, or a CSV file in UTF-8." }
-  if not text.trim().starts_with("\{") { return spreadsheet.read(text) }
-  json.try_decode<Project>(text)
-    else fail Unreadable { reason: "It isn't a project file from this page, or it's damaged." }
+  if json.try_decode<Project>(text) is some(project) { return project }
+
+  // A grid's title may begin with a brace too, so that decides only which reason to give.
+  spreadsheet.read(text) catch error {
+    if not text.trim().starts_with("\{") { fail error }
+    fail Unreadable { reason: "It isn't a project file from this page, or it's damaged." }
+  }
 }
 
 // The browser keeps just one project, so this asks before it replaces someone's own work.
