@@ -1,4 +1,4 @@
-import test_tabs { css, open_blank_tab, open_tab }
+import test_tabs { css, open_blank_tab, open_tab, wait }
 import ../helpers { click_cell, drawn_links, open_sketch, rows }
 
 with test_tabs
@@ -20,6 +20,17 @@ test "two tabs keep each other's work, and neither can undo the other's" {
   expect drawn_links(first) == ["B < A", "C < A"] and first.is_disabled("Undo")
   second.click("Undo")
   expect drawn_links(first) == ["B < A"]
+}
+
+test "wording that's typed over on a later visit comes back with Undo" {
+  tab = open_sketch([".w", "s."])
+  tab.type("What A assumes about B", "Two doors")
+  tab.click("Work order")
+  wait(10m)
+  tab.click("Assumptions")
+  tab.type("What A assumes about B", "x")
+  tab.click("Undo")
+  expect tab.value("What A assumes about B") == "Two doors"
 }
 
 test "when the browser can't save, the page says so and goes on working" {
