@@ -33,6 +33,32 @@ test "wording that's typed over on a later visit comes back with Undo" {
   expect tab.value("What A assumes about B") == "Two doors"
 }
 
+test "whatever was left in a field, Undo and Redo each come back to it" {
+  tab = open_sketch([".w", "s."])
+  (panel, field) = each(
+    ("Assumptions", "What A assumes about B"),
+    ("Tasks", "Name of task 1"),
+    ("Tasks", "Project title"),
+  )
+
+  tab.click(panel)
+  texts = [tab.value(field), "Two doors", "", "One door"]
+  for text in texts[1..] {
+    tab.type(field, text)
+    tab.click("Strong")
+  }
+
+  for text in reverse texts[..3] {
+    tab.click("Undo")
+    expect tab.value(field) == text
+  }
+
+  for text in texts[1..] {
+    tab.click("Redo")
+    expect tab.value(field) == text
+  }
+}
+
 test "when the browser can't save, the page says so and goes on working" {
   tab = open_sketch(["...", "...", "..."], is_untangled: false)
   tab.set_storage_full(true)
