@@ -17,6 +17,7 @@ view Page() {
   <div
     class="app"
     on.keydown={if @listener.press(event, commands.commands) is some(id) { commands.run(id) }}
+    on.focusin={workspace.end_step()}
   >
     <Header/>
     <main>

@@ -53,19 +53,22 @@ pub fn set_wording(cell: Cell, wording: Str) {
   change(it => it.set_wording(cell, wording), field: :wording(cell))
 }
 
+// Whatever is typed next is a step of its own, even in the same field.
+pub fn end_step() { @last_field = none }
+
 fn forget_history() {
   @history.clear()
-  @last_field = none
+  end_step()
 }
 
 pub fn undo() {
-  @last_field = none
+  end_step()
   var restored = copy @project
   if @history.undo(edit restored) { @saved.set(restored) }
 }
 
 pub fn redo() {
-  @last_field = none
+  end_step()
   var restored = copy @project
   if @history.redo(edit restored) { @saved.set(restored) }
 }
