@@ -173,6 +173,16 @@ test "a ruled-out link is kept, though that takes 78 strong assumptions" {
   expect listed(project).map(it => it.2) == List.filled(78, Answer.open)
 }
 
+test "one circle that's all ruled out doesn't get another ruled-out link of a large loop assumed" {
+  var project = numbered(13)
+  for task in 1..=13 { project.paint(need(task, task % 13 + 1), :medium) }
+  project.paint(need(3, 4), :strong)
+  for cell in [need(10, 9), need(8, 3), need(9, 7)] { project.paint(cell, :medium) }
+  for task in 4..=9 { project.set_answer(need(task, task + 1), :refused) }
+  project.set_answer(need(10, 9), :refused)
+  expect listed(project).filter(it => it.2 == :refused) is [(9, 10, _)] | [(10, 9, _)]
+}
+
 test "an agreed link that isn't needed leaves the list, and comes back as it was" {
   var project = ring(:medium)
   project.set_wording(need(1, 13), "Two doors")
