@@ -6,7 +6,7 @@ import ./marks {
   Mark, are_row_by_row, follows, have_one_place_each, is_faithful, is_order_of, marks,
 }
 import ./project { Cell, Project }
-import ./ranks { assumes_only_as_needed, builds_on, has_link, ranks, unagreed_needs_of }
+import ./ranks { assumes_only_as_needed, builds_on, has_link, ranks, refused_needs_of, unagreed_needs_of }
 import ./reach { Chain, Relation, closure, leads, reaches }
 import ./stages { leaders, stages }
 
@@ -83,6 +83,12 @@ pub fn untangle(project: Project) -> Plan {
   claim every mark in result.assumptions {
     mark.link.answer == :agreed
       or reaches(unagreed_needs_of(project), result.order[mark.column], result.order[mark.row])
+  }
+
+  // What they've ruled out is assumed only on a circle that they've ruled out all the way round.
+  claim every mark in result.assumptions {
+    mark.link.answer != :refused
+      or reaches(refused_needs_of(project), result.order[mark.column], result.order[mark.row])
   }
 
   // Nobody is told to start before what they need from outside their own box is finished.

@@ -22,6 +22,21 @@ pub fn unagreed_needs_of(project: Project) -> Relation {
   })
 }
 
+// Which task needs which by a link that's ruled out.
+pub fn refused_needs_of(project: Project) -> Relation {
+  claim result.size() == project.size()
+  claim every a, task in project.tasks {
+    every b, source in project.tasks {
+      result.has(a, b)
+        == (project.links.get(Cell { task: task.id, source: source.id })?.answer == :refused)
+    }
+  }
+
+  Relation.of(project.size(), (task, source) => {
+    project.links.get(project.cell(task, source))?.answer == :refused
+  })
+}
+
 // Whether the task at one index has a link to the task at another.
 pub spec fn has_link(project: Project, task: Size, source: Size) -> Bool {
   task < project.size()

@@ -117,18 +117,18 @@ fn with_only(take project: Project, answers: [Answer]) -> Project {
 
 test "whatever the answers, each assumption is needed, and the boxes and stages stay" (seed: u16) {
   set_time_limit(120s)
-  for (size, agreed, refused) in [(7, 30, 20), (13, 20, 0), (16, 60, 30), (28, 35, 15)] {
+  for (size, agreed, refused) in [
+    (7, 30, 20), (13, 20, 0), (16, 60, 30), (28, 35, 15), (30, 0, 60),
+  ] {
     project = answered(size, seed, agreed: agreed, refused: refused)
     plan = untangle(project)
     expect plan.groups == untangle(answered(size, seed)).groups
 
     (unagreed, ruled_out) = (with_only(project, [:open, :refused]), with_only(project, [:refused]))
-    is_avoidable =
-      ruled_out.links.all((cell, _) => not depends_on(ruled_out, cell.source, cell.task))
     for mark in plan.assumptions {
       expect mark.link.answer == :agreed or depends_on(unagreed, mark.cell.source, mark.cell.task)
       expect rework(plan, mark).circle.last() == mark.cell.source
-      expect not (is_avoidable and mark.link.answer == :refused)
+      expect mark.link.answer != :refused or depends_on(ruled_out, mark.cell.source, mark.cell.task)
     }
   }
 }
