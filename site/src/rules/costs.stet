@@ -1,12 +1,15 @@
 // What the backward links of a box cost in each order, and what the searches claim of an order.
 import ./project { max_tasks }
-import ./reach { Relation }
+import ./reach { Relation, reaches }
 
 // A full grid of these adds up without overflow.
 pub const max_cost = 1_000_000_000_000
 
 // Every link that isn't agreed costs a multiple of this, which is more than a full grid of 1s.
 pub const cost_unit = max_tasks * max_tasks
+
+// A link that's ruled out costs this many units. That's more than a full grid of open links.
+pub const refused_units = 1_000_000
 
 pub type Cost = Int where 0 <= it <= max_cost
 
@@ -90,14 +93,21 @@ pub spec fn has_no_self_links(costs: Costs) -> Bool {
   every task in 0..costs.size() { price(costs, task, task) == 0 }
 }
 
-// Whether the links of `unagreed` cost whole units, and each other link no more than 1.
-pub spec fn favors_agreed(costs: Costs, unagreed: Relation) -> Bool {
-  unagreed.size() == costs.size() and every task in 0..costs.size() {
-    every source in 0..costs.size() {
-      cost = price(costs, task, source)
-      if unagreed.has(task, source) { cost > 0 and cost % cost_unit == 0 } else { cost <= 1 }
+// Whether these links cost whole multiples of `units` units, and each other link no more than
+// `units`, so that no saving in the others makes up for one of these.
+pub spec fn come_first(costs: Costs, links: Relation, units: Int) -> Bool {
+  (units == 1 or units == refused_units)
+    and links.size() == costs.size()
+    and every task in 0..costs.size() {
+      every source in 0..costs.size() {
+        cost = price(costs, task, source)
+        if links.has(task, source) {
+          cost > 0 and cost % (units * cost_unit) == 0
+        } else {
+          cost <= units
+        }
+      }
     }
-  }
 }
 
 // Whether `part` has the costs of these links, and no others.
@@ -136,6 +146,17 @@ pub spec fn has_to_assume(costs: Costs, task: Size, later: [Size]) -> Bool {
   every at, source in later {
     if price(costs, task, source) > 0 {
       needs_any(costs, source, followers_of(costs, task, later[..at]))
+    }
+  }
+}
+
+// Whether each of these links that points backward lies on a circle of them.
+pub spec fn assumes_only_on_circles(links: Relation, order: [Size]) -> Bool {
+  every place, task in order {
+    every source in order[place + 1..] {
+      if task < links.size() and source < links.size() and links.has(task, source) {
+        reaches(links, source, task)
+      }
     }
   }
 }

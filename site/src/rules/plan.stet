@@ -6,7 +6,10 @@ import ./marks {
   Mark, are_row_by_row, follows, have_one_place_each, is_faithful, is_order_of, marks,
 }
 import ./project { Cell, Project }
-import ./ranks { assumes_only_as_needed, builds_on, has_link, ranks, refused_needs_of, unagreed_needs_of }
+import ./ranks {
+  assumes_only_as_needed, assumes_only_circles_of, builds_on, has_link, ranks, refused_needs_of,
+  unagreed_needs_of,
+}
 import ./reach { Chain, Relation, closure, leads, reaches }
 import ./stages { leaders, stages }
 
@@ -141,6 +144,9 @@ fn standings_of(project: Project) -> List<Standing> {
         and (if first.leader == second.leader and unagreed_needs_of(project).has(a, b) {
           second.rank < first.rank or reaches(unagreed_needs_of(project), b, a)
         })
+        and (if first.leader == second.leader and refused_needs_of(project).has(a, b) {
+          second.rank < first.rank or reaches(refused_needs_of(project), b, a)
+        })
     }
   }
 
@@ -159,6 +165,11 @@ fn standings_of(project: Project) -> List<Standing> {
   leader_of = leaders(reach)
   rank_of = ranks(project, leader_of)
   prove stage_of.size == leader_of.size == rank_of.size == project.size()
+  prove every leader in leader_of {
+    assumes_only_circles_of(unagreed_needs_of(project), leader_of, rank_of, leader)
+      and assumes_only_circles_of(refused_needs_of(project), leader_of, rank_of, leader)
+  }
+
   standings = List.filled_by(project.size(), task => Standing {
     stage: stage_of[task],
     leader: leader_of[task],

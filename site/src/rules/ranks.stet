@@ -1,9 +1,12 @@
 // What it costs to replace a link with an assumption, and so which task of a box goes first.
 part proofs/ranks
 
-import ./costs { Cost, Costs, cost_unit, followers_of, is_order, is_tight, needs_any, price }
+import ./costs {
+  Cost, Costs, assumes_only_on_circles, cost_unit, followers_of, is_order, is_tight, needs_any,
+  price, refused_units,
+}
 import ./project { Cell, Link, Project, max_tasks }
-import ./reach { Relation, reaches }
+import ./reach { Relation, links_are_chains, reaches }
 import ./sequence { best_order, indexes }
 
 // Which task needs which by a link that isn't agreed, whether it's open or ruled out.
@@ -80,38 +83,45 @@ pub spec fn assumes_only_as_needed(
   }
 }
 
-// Each task's position within its own box. It's after each source there that it needs by an
-// unagreed link, unless that link lies on a circle of them.
+// Whether each of these links in this leader's box goes to a lower rank, or else lies on a circle
+// of them.
+pub spec fn assumes_only_circles_of(
+  links: Relation,
+  leader_of: [Size],
+  rank_of: [Size],
+  leader: Size,
+) -> Bool {
+  links.size() == rank_of.size == leader_of.size and every a in 0..leader_of.size {
+    every b in 0..leader_of.size {
+      if leader_of[a] == leader and leader_of[b] == leader and links.has(a, b) {
+        rank_of[b] < rank_of[a] or reaches(links, b, a)
+      }
+    }
+  }
+}
+
+// Each task's position within its own box.
 pub fn ranks(project: Project, leader_of: [Size]) -> List<Size> {
   proved require leader_of.size == project.size()
   proved require every leader in leader_of { leader < leader_of.size }
   claim never panics
   claim result.size == leader_of.size
-  claim every a in 0..leader_of.size {
-    every b in 0..leader_of.size {
-      if leader_of[a] == leader_of[b] and unagreed_needs_of(project).has(a, b) {
-        result[b] < result[a] or reaches(unagreed_needs_of(project), b, a)
-      }
-    }
-  }
-
   claim every leader in 0..leader_of.size {
     assumes_only_as_needed(project, leader_of, result, leader)
+      and assumes_only_circles_of(unagreed_needs_of(project), leader_of, result, leader)
+      and assumes_only_circles_of(refused_needs_of(project), leader_of, result, leader)
   }
 
-  unagreed = unagreed_needs_of(project)
+  (unagreed, refused) = (unagreed_needs_of(project), refused_needs_of(project))
   var rank_of = List.filled(leader_of.size, Size(0))
   for leader in 0..leader_of.size {
-    invariant every a in 0..leader_of.size {
-      every b in 0..leader_of.size {
-        if leader_of[a] == leader_of[b] and leader_of[a] < leader and unagreed.has(a, b) {
-          rank_of[b] < rank_of[a] or reaches(unagreed, b, a)
-        }
-      }
+    invariant every done in 0..leader {
+      assumes_only_circles_of(unagreed, leader_of, rank_of, done)
+        and assumes_only_circles_of(refused, leader_of, rank_of, done)
     }
 
     spec before = rank_of
-    rank_box(project, unagreed, leader_of, leader, edit rank_of)
+    rank_box(project, unagreed, refused, leader_of, leader, edit rank_of)
     proof other_boxes_stay(project, leader_of, before, rank_of, leader)
   }
 
@@ -122,28 +132,26 @@ pub fn ranks(project: Project, leader_of: [Size]) -> List<Size> {
 fn rank_box(
   project: Project,
   unagreed: Relation,
+  refused: Relation,
   leader_of: [Size],
   leader: Size,
   edit rank_of: List<Size>,
 ) {
   proved require leader_of.size == rank_of.size == project.size()
     and unagreed == unagreed_needs_of(project)
+    and refused == refused_needs_of(project)
   claim never panics
   claim rank_of.size == leader_of.size
   claim every task, own in leader_of { own == leader or rank_of[task] == (old rank_of)[task] }
   claim assumes_only_as_needed(project, leader_of, rank_of, leader)
-  claim every a in 0..leader_of.size {
-    every b in 0..leader_of.size {
-      if leader_of[a] == leader and leader_of[b] == leader and unagreed.has(a, b) {
-        rank_of[b] < rank_of[a] or reaches(unagreed, b, a)
-      }
-    }
-  }
+  claim assumes_only_circles_of(unagreed, leader_of, rank_of, leader)
+  claim assumes_only_circles_of(refused, leader_of, rank_of, leader)
 
   members = box_of(leader_of, leader)
   costs = costs_within(project, members, cost)
   undiscounted = costs_within(project, members, undiscounted_cost)
-  order = best_order(costs, undiscounted, unagreed.among(members))
+  (unagreed_within, refused_within) = (unagreed.among(members), refused.among(members))
+  order = best_order(costs, undiscounted, unagreed_within, refused_within)
   proof pigeonhole_in_range(order, member => member, 0, members.size)
   for member, task in members {
     invariant every other, own in leader_of {
@@ -156,6 +164,8 @@ fn rank_box(
   }
 
   proof tight_order_gives_ranks(project, leader_of, rank_of, leader, members, costs, order)
+  proof circles_carry_over(unagreed, unagreed_within, leader_of, rank_of, leader, members, order)
+  proof circles_carry_over(refused, refused_within, leader_of, rank_of, leader, members, order)
 }
 
 fn box_of(leader_of: [Size], leader: Size) -> List<Size> {
@@ -185,7 +195,6 @@ fn cost(link: Link) -> Cost {
   if link.answer == :agreed { 1 } else { cost_unit * undiscounted_cost(link) }
 }
 
-// One that they've refused costs more than all the other links of a full grid together.
 fn undiscounted_cost(link: Link) -> Cost {
-  if link.answer == :refused { 1_000_000 } else { 10 * link.strength.weight }
+  if link.answer == :refused { refused_units } else { 10 * link.strength.weight }
 }

@@ -4,8 +4,8 @@ part proofs/sequence
 
 import random
 import ./costs {
-  Costs, are_in, cost_of, cost_unit, favors_agreed, followers_of, has_links, has_no_self_links,
-  has_to_assume, is_cheapest, is_order, is_part, is_tight, price,
+  Costs, are_in, assumes_only_on_circles, come_first, cost_of, cost_unit, followers_of, has_links,
+  has_no_self_links, has_to_assume, is_cheapest, is_order, is_part, is_tight, price, refused_units,
 }
 import ./exact_order { exact_limit, exact_order }
 import ./polish { cheapest_is_tight, is_improved, polished, settled }
@@ -17,21 +17,21 @@ const moves_per_shake = 3
 
 // `undiscounted` is what the costs were before any assumption was agreed. A large box is searched
 // by those first, so that agreeing to an assumption doesn't send the search down another path.
-// A link of `unagreed` is left pointing backward only if it lies on a circle of such links.
-pub fn best_order(costs: Costs, undiscounted: Costs, unagreed: Relation) -> List<Size> {
+// A link of `unagreed` is left pointing backward only if it lies on a circle of such links, and so
+// is one of `refused`.
+pub fn best_order(
+  costs: Costs,
+  undiscounted: Costs,
+  unagreed: Relation,
+  refused: Relation,
+) -> List<Size> {
   proved require undiscounted.size() == costs.size() and has_no_self_links(costs)
-  proved require favors_agreed(costs, unagreed)
+  proved require come_first(costs, unagreed, 1) and come_first(costs, refused, refused_units)
   claim terminates
   claim never panics
   claim is_order(costs, result) and is_tight(costs, result)
   claim if costs.size() <= exact_limit { is_cheapest(costs, result) }
-  claim every place, task in result {
-    every source in result[place + 1..] {
-      if task < unagreed.size() and source < unagreed.size() and unagreed.has(task, source) {
-        reaches(unagreed, source, task)
-      }
-    }
-  }
+  claim assumes_only_on_circles(unagreed, result) and assumes_only_on_circles(refused, result)
 
   var order = if costs.size() <= exact_limit {
     exact_order(costs)
@@ -42,34 +42,40 @@ pub fn best_order(costs: Costs, undiscounted: Costs, unagreed: Relation) -> List
   spec first = order
   proof if costs.size() <= exact_limit { cheapest_is_tight(costs, order) }
 
-  while indexes(order.size).any(at => assumes_needlessly(unagreed, order[at], order[at + 1..])) {
+  loop {
     invariant is_tight(costs, order) and is_improved(costs, order, first)
     decreases cost_of(costs, order)
 
-    order = leaning_on_agreed(costs, unagreed, order)
+    order = sparing(costs, refused, order) else sparing(costs, unagreed, order) else return order
   }
-
-  order
 }
 
-// Polishing without the agreed links drops the assumptions that they make needless, and polishing
-// with them again drops any of them that's now spare. That's always cheaper, since it lowers the
-// cost of the unagreed links, and no saving in agreed ones is worth raising that.
-fn leaning_on_agreed(costs: Costs, unagreed: Relation, take order: List<Size>) -> List<Size> {
-  proved require favors_agreed(costs, unagreed) and are_in(costs, order)
-  proved require every part: Costs {
-    if has_links(part, unagreed) { not is_tight(part, order) }
+// A cheaper order, if this one assumes any of these links where other links would do. Polishing by
+// these alone drops that assumption, and polishing by all of them drops any other that's now spare.
+fn sparing(costs: Costs, links: Relation, order: [Size]) -> List<Size>? {
+  proved require come_first(costs, links, 1) or come_first(costs, links, refused_units)
+  proved require are_in(costs, order)
+  claim if result is some(better) {
+    is_permutation(better, order)
+      and is_tight(costs, better)
+      and cost_of(costs, better) < cost_of(costs, order)
+  } else {
+    assumes_only_on_circles(links, order)
   }
 
-  claim is_permutation(result, order) and are_in(costs, result) and is_tight(costs, result)
-  claim cost_of(costs, result) < cost_of(costs, order)
   claim terminates
   claim never panics
 
-  unagreed_costs = costs.only(unagreed)
-  proof unagreed_links_decide(costs, unagreed, unagreed_costs, order)
-  leaner = polished(unagreed_costs, order)
-  proof unagreed_links_decide(costs, unagreed, unagreed_costs, leaner)
+  if not indexes(order.size).any(at => assumes_needlessly(links, order[at], order[at + 1..])) {
+    return none
+  }
+
+  spec units = if come_first(costs, links, 1) { 1 } else { refused_units }
+  own_costs = costs.only(links)
+  prove has_links(own_costs, links) and not is_tight(own_costs, order)
+  proof first_links_decide(costs, links, units, own_costs, order)
+  leaner = polished(own_costs, order)
+  proof first_links_decide(costs, links, units, own_costs, leaner)
   polished(costs, leaner)
 }
 

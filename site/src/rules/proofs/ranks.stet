@@ -90,6 +90,40 @@ proof fn tight_order_gives_ranks(
   }
 }
 
+proof fn circles_carry_over(
+  links: Relation,
+  within: Relation,
+  leader_of: [Size],
+  rank_of: [Size],
+  leader: Size,
+  members: [Size],
+  order: [Size],
+) {
+  require links.size() == rank_of.size == leader_of.size and within.size() == members.size
+  require every task in members { task < leader_of.size }
+  require every task in 0..leader_of.size {
+    if leader_of[task] == leader { members.has(task) }
+  }
+
+  require every member, task in members { order.get(rank_of[task]) == member }
+  require every a, task in members {
+    every b, source in members {
+      within.has(a, b) == links.has(task, source)
+        and if reaches(within, a, b) { reaches(links, task, source) }
+    }
+  }
+
+  require assumes_only_on_circles(within, order)
+  claim assumes_only_circles_of(links, leader_of, rank_of, leader)
+
+  links_are_chains(links)
+  prove every a, task in members {
+    every b, source in members {
+      if links.has(task, source) and rank_of[task] < rank_of[source] { reaches(within, b, a) }
+    }
+  }
+}
+
 proof fn other_boxes_stay(
   project: Project,
   leader_of: [Size],

@@ -1,4 +1,5 @@
-// The lemmas that the greedy order loses no task, and that the unagreed links decide the cost.
+// The lemmas that the greedy order loses no task, and that the links which come first decide the
+// cost.
 part of sequence
 
 proof fn taking_one(costs: Costs, order: [Size], left: [Size], next: Size) {
@@ -12,32 +13,33 @@ proof fn taking_one(costs: Costs, order: [Size], left: [Size], next: Size) {
   filter_all(left[at + 1..], task => task != next)
 }
 
-// The unagreed links of an order cost whole units, and all its others add less than one more.
-proof fn unagreed_links_decide(costs: Costs, unagreed: Relation, part: Costs, order: [Size]) {
-  require favors_agreed(costs, unagreed) and is_part(part, costs, unagreed) and are_in(costs, order)
-  claim cost_of(part, order) % cost_unit == 0
-  claim 0 <= cost_of(costs, order) - cost_of(part, order) <= order.size * (max_tasks - 1)
+// The links that come first cost whole multiples, and all the others add less than one more.
+proof fn first_links_decide(costs: Costs, links: Relation, units: Int, part: Costs, order: [Size]) {
+  require come_first(costs, links, units) and is_part(part, costs, links) and are_in(costs, order)
+  claim cost_of(part, order) % (units * cost_unit) == 0
+  claim 0 <= cost_of(costs, order) - cost_of(part, order) <= order.size * (max_tasks - 1) * units
 
   first = order.first() else return
-  unagreed_links_decide(costs, unagreed, part, order[1..])
-  unagreed_links_decide_row(costs, unagreed, part, first, order[1..])
+  first_links_decide(costs, links, units, part, order[1..])
+  first_links_decide_row(costs, links, units, part, first, order[1..])
 }
 
-proof fn unagreed_links_decide_row(
+proof fn first_links_decide_row(
   costs: Costs,
-  unagreed: Relation,
+  links: Relation,
+  units: Int,
   part: Costs,
   task: Size,
   later: [Size],
 ) {
-  require favors_agreed(costs, unagreed) and is_part(part, costs, unagreed)
+  require come_first(costs, links, units) and is_part(part, costs, links)
   require task < costs.size() and are_in(costs, later)
 
   spec of_part = later.sum(source => price(part, task, source))
-  claim of_part % cost_unit == 0
-  claim 0 <= later.sum(source => price(costs, task, source)) - of_part <= later.size
+  claim of_part % (units * cost_unit) == 0
+  claim 0 <= later.sum(source => price(costs, task, source)) - of_part <= later.size * units
 
   if later.size > 0 {
-    unagreed_links_decide_row(costs, unagreed, part, task, later[..later.size - 1])
+    first_links_decide_row(costs, links, units, part, task, later[..later.size - 1])
   }
 }
