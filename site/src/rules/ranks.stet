@@ -115,6 +115,7 @@ pub fn ranks(project: Project, leader_of: [Size]) -> List<Size> {
   (unagreed, refused) = (unagreed_needs_of(project), refused_needs_of(project))
   var rank_of = List.filled(leader_of.size, Size(0))
   for leader in 0..leader_of.size {
+    // Ranking one box leaves the earlier ones as they were.
     invariant every done in 0..leader {
       assumes_only_circles_of(unagreed, leader_of, rank_of, done)
         and assumes_only_circles_of(refused, leader_of, rank_of, done)

@@ -117,11 +117,6 @@ proof fn circles_carry_over(
   claim assumes_only_circles_of(links, leader_of, rank_of, leader)
 
   links_are_chains(links)
-  prove every a, task in members {
-    every b, source in members {
-      if links.has(task, source) and rank_of[task] < rank_of[source] { reaches(within, b, a) }
-    }
-  }
 }
 
 proof fn other_boxes_stay(
