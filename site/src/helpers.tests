@@ -38,6 +38,27 @@ pub fn click_cell(tab: BrowserTab, row: Int, column: Int) {
   tab.pointer_up()
 }
 
+// Clicks the cell where one task needs another, wherever it is once the rows have come to rest.
+pub fn click_link(tab: BrowserTab, task: Str, source: Str) {
+  wait(1s)
+  click_cell(tab, place_of(tab, task), place_of(tab, source))
+}
+
+// Moves the task at this index one down the list. The Tasks tab has to be open.
+pub fn move_down(tab: BrowserTab, index: Int) {
+  tab.press_in(css(".task-list > li:nth-child({index + 1}) button:not(.icon)"), "space")
+  tab.press("down")
+  tab.press("space")
+}
+
+pub fn cards(tab: BrowserTab) -> List<Text> { tab.texts(css(".assumption h4")) }
+
+pub fn choose(tab: BrowserTab, name: Str, contents: [u8]) {
+  tab.add_file(name, "text/plain", contents)
+  tab.type(css("input[type=file]"), name)
+  wait(1s)
+}
+
 fn middle(box: BoundingBox) -> (F64, F64) { (box.x + box.width / 2.0, box.y + box.height / 2.0) }
 
 // The names down the side, from top to bottom, once they've finished sliding.

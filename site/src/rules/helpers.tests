@@ -15,6 +15,18 @@ pub fn sketch(rows: [Str]) -> Project {
   project
 }
 
+// Each of A to M needs the task before it. A needs M and D needs I, and both of those are agreed.
+pub fn agreed_chain() -> Project {
+  var project = sketch(List.filled(13, Str("")))
+  for task in 1..13 { project.paint(project.cell(task, task - 1), :medium) }
+  for (task, source, strength) in [(0, 12, Strength.weak), (3, 8, Strength.medium)] {
+    project.paint(project.cell(task, source), strength)
+    project.set_answer(project.cell(task, source), :agreed)
+  }
+
+  project
+}
+
 // A project in which about `percent` of the cells have a link, a few of them answered.
 pub fn tangle(size: Size, percent: Int, seed: u16) -> Project {
   var rng = random.new(seed), project = Project("Tangle")

@@ -1,15 +1,9 @@
 import json
-import test_tabs { BrowserTab, css, open_tab, wait }
-import ../helpers { drawn_links, open_sketch, saved_project }
+import test_tabs { css, open_tab }
+import ../helpers { choose, drawn_links, open_sketch, saved_project }
 import ../rules/helpers as projects
 
 with test_tabs
-
-fn choose(tab: BrowserTab, name: Str, contents: [u8]) {
-  tab.add_file(name, "text/plain", contents)
-  tab.type(css("input[type=file]"), name)
-  wait(1s)
-}
 
 test "an untouched example is replaced without a question" {
   tab = open_tab("/")

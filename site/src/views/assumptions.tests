@@ -1,10 +1,8 @@
-import test_tabs { BrowserTab, css, open_tab }
-import ../helpers { backward_cells, click_cell, drawn_links, open_project, open_sketch, rows }
+import test_tabs { css, open_tab }
+import ../helpers { backward_cells, cards, click_cell, drawn_links, open_project, open_sketch, rows }
 import ../rules/helpers as projects
 
 with test_tabs
-
-fn cards(tab: BrowserTab) -> List<Text> { tab.texts(css(".assumption h4")) }
 
 test "the example's five backward links are listed under their loops, with the work at risk" {
   tab = open_tab("/")
