@@ -1,14 +1,14 @@
 // A project remembers its working order from one edit to the next.
-import json
-import test_tabs { BrowserTab, css, open_tab }
-import ./helpers { cards, choose, click_link, move_down, rows }
+import random
+import test_tabs { BrowserTab, css, open_tab, wait }
+import ./helpers { cards, choose, click_link, move_down, open_project, rows, saved_project }
 import ./rules/helpers as projects
 
 with test_tabs
 
 fn open_chain_and_paint() -> BrowserTab {
   tab = open_tab("/")
-  choose(tab, "older.json", json.encode(projects.agreed_chain()).bytes)
+  choose(tab, "older.json", projects.older_file(projects.agreed_chain()).bytes)
   tab.click("Weak")
   click_link(tab, "E", "K")
   tab
@@ -42,4 +42,74 @@ test "of two equal assumptions, the one that's listed stays until the other is c
   tab.click("Weak")
   click_link(tab, "A", "B")
   expect cards(tab) == ["B starts without A"] and tab.count(css(".link .weak")) == 2
+}
+
+// The ids on the Work order tab, where the tasks are called "Task 1" and so on after their ids.
+fn working_order(tab: BrowserTab) -> List<Int> {
+  tab.click("Work order")
+  tab.texts(css(".step")).map(step => step.words().list()[1].to_int() else panic("{step}"))
+}
+
+type Edit = paint | erase | agree | rule_out | word | move | add | remove | retitle
+
+fn make(tab: BrowserTab, change: Edit, pick: Size, other_pick: Size) {
+  project = saved_project(tab)
+  (task, source) = (pick % project.size(), other_pick % project.size())
+  tab.click("Assumptions")
+  all_cards = cards(tab)
+  (own, assumed) = all_cards[pick % all_cards.size].cut_text(" starts without ")
+  about = assumed else panic("a card names two tasks")
+  if change is :move | :add | :remove { tab.click("Tasks") }
+  match change {
+    :paint => {
+      tab.click(["Weak", "Medium", "Strong"][other_pick % 3])
+      click_link(tab, project.tasks[task].name, project.tasks[source].name)
+    }
+    :erase => {
+      tab.click("Erase")
+      cell = project.links.keys()[pick % project.links.size]
+      click_link(tab, project.name_of(cell.task), project.name_of(cell.source))
+    }
+    :agree => tab.click("Agreed: {own} without {about}")
+    :rule_out => tab.click("Can't assume: {own} without {about}")
+    :word => {
+      if tab.is_checked("Agreed: {own} without {about}") { return }
+      tab.type("What {own} assumes about {about}", "Guess {pick}")
+    }
+    :move => move_down(tab, task % (project.size() - 1))
+    :add => {
+      var id = 1
+      while project.index_of(id) is not none { id += 1 }
+      tab.type("New tasks", "Task {id}")
+      tab.click("Add")
+    }
+    :remove => tab.click("Remove {project.tasks[task].name}")
+    :retitle => tab.type("Project title", "Title {pick}")
+  }
+
+  // The notices would cover the grid.
+  wait(10s)
+}
+
+test "whatever the edit, and whichever order is showing, a loop changes only to a cheaper order" {
+  set_time_limit(120s)
+  (size, percent, is_untangled) =
+    each((7, 70, true), (9, 50, false), (16, 22, false), (20, 18, true))
+  var project = projects.tangle(size, percent, 1), rng = random.new(size)
+
+  // Links of one strength make many orders cost the same.
+  for cell in project.links.keys() {
+    project.paint(cell, :medium)
+    project.set_answer(cell, :open)
+  }
+
+  tab = open_project(project, is_untangled: is_untangled)
+  var edits = Edit.all[..] + Edit.all, before = working_order(tab)
+  rng.shuffle(edit edits)
+  for change in edits {
+    make(tab, change, rng.below(1000), rng.below(1000))
+    after = working_order(tab)
+    projects.expect_kept_or_cheaper(saved_project(tab), before, after)
+    before = after
+  }
 }

@@ -1,5 +1,7 @@
+import json { Json }
 import random
-import ./project { Answer, Project, Strength }
+import ./plan { untangle }
+import ./project { Answer, Cell, Link, Project, Strength, Task }
 
 // Builds a project from a picture of its grid, with `w`, `m` or `s` where a row needs a column.
 // The tasks are called A, B, C and so on.
@@ -69,4 +71,48 @@ pub fn depends_on(project: Project, task: Int, source: Int) -> Bool {
   }
 
   seen.has(source)
+}
+
+pub fn row_ids(project: Project) -> List<Int> {
+  untangle(project).order.map(task => project.tasks[task].id)
+}
+
+// What the backward links among these tasks cost by README.md's rules, with what matters most
+// first: how many are ruled out, the weight of the open ones, and how many are agreed.
+pub fn plain_cost(project: Project, ids: [Int]) -> (Int, Int, Int) {
+  var refused = 0, weight = 0, agreed = 0
+  for cell, link in project.links {
+    if (ids.find(cell.task) else continue) > (ids.find(cell.source) else continue) { continue }
+    match link.answer {
+      :refused => refused += 1
+      :open => weight += [1, 3, 9][Int(link.strength)]
+      :agreed => agreed += 1
+    }
+  }
+
+  (refused, weight, agreed)
+}
+
+data OlderFile is Json { title: Text, tasks: List<Task>, links: Map<Cell, Link> }
+
+// The project's file as the first version of the page wrote it, with no order.
+pub fn older_file(project: Project) -> Text {
+  json.encode(OlderFile { title: project.title, tasks: project.tasks, links: project.links })
+}
+
+pub fn afresh(project: Project) -> Project { json.decode<Project>(older_file(project)) }
+
+// `before` and `after` are the working orders on either side of the edit that gave this project.
+// Each loop has to keep its order or get a cheaper one, and cost no more than it would afresh.
+pub fn expect_kept_or_cheaper(project: Project, before: [Int], after: [Int]) {
+  fresh = row_ids(afresh(project))
+  var done = 0
+  while after.get(done) is some(first) {
+    own = after.filter(id => depends_on(project, id, first) and depends_on(project, first, id))
+    expect fresh[done..done + own.size].sorted() == own.sorted()
+    expect plain_cost(project, own) <= plain_cost(project, fresh[done..done + own.size])
+    kept = before.filter(id => own.has(id))
+    expect own.size == 1 or own == kept or plain_cost(project, own) < plain_cost(project, kept)
+    done += own.size
+  }
 }

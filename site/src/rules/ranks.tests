@@ -1,6 +1,6 @@
 // How the client's answers decide the plan.
 import random
-import ./helpers { depends_on, tangle }
+import ./helpers { depends_on, plain_cost, row_ids, tangle }
 import ./plan { untangle }
 import ./rework { rework }
 import ./project { Answer, Cell, Strength }
@@ -24,10 +24,6 @@ fn ring(strength: Strength) -> Project {
 
 fn listed(project: Project) -> List<(Int, Int, Answer)> {
   untangle(project).assumptions.map(mark => (mark.cell.task, mark.cell.source, mark.link.answer))
-}
-
-fn row_ids(project: Project) -> List<Int> {
-  untangle(project).order.map(task => project.tasks[task].id)
 }
 
 fn agree_to_all(edit project: Project) {
@@ -131,22 +127,6 @@ test "whatever the answers, each assumption is needed, and the boxes and stages 
       expect mark.link.answer != :refused or depends_on(ruled_out, mark.cell.source, mark.cell.task)
     }
   }
-}
-
-// What these backward links cost by README.md's rules, with what matters most first: how many are
-// ruled out, the weight of the open ones, and how many are agreed.
-fn plain_cost(project: Project, ids: [Int]) -> (Int, Int, Int) {
-  var refused = 0, weight = 0, agreed = 0
-  for cell, link in project.links {
-    if (ids.find(cell.task) else 0) > (ids.find(cell.source) else 0) { continue }
-    match link.answer {
-      :refused => refused += 1
-      :open => weight += [1, 3, 9][Int(link.strength)]
-      :agreed => agreed += 1
-    }
-  }
-
-  (refused, weight, agreed)
 }
 
 fn least_cost(project: Project, placed: [Int]) -> (Int, Int, Int) {
