@@ -77,6 +77,12 @@ pub fn row_ids(project: Project) -> List<Int> {
   untangle(project).order.map(task => project.tasks[task].id)
 }
 
+// Edits a project as the page does, so that it remembers its order.
+pub fn make_edit(edit project: Project, make_change: pure fn(edit Project)) {
+  order = untangle(project).order
+  project.change(order, make_change)
+}
+
 // What the backward links among these tasks cost by README.md's rules, with what matters most
 // first: how many are ruled out, the weight of the open ones, and how many are agreed.
 pub fn plain_cost(project: Project, ids: [Int]) -> (Int, Int, Int) {

@@ -30,10 +30,13 @@ fn trimmed_or(text: Str, fallback: Str) -> Text {
   if trimmed.is_empty() { fallback } else { trimmed }
 }
 
+// `last_order` has the tasks' ids in the working order from just before the last edit, which is
+// where the plan starts from. It's none in a project that hasn't been edited since it was made.
 pub type Project {
   pub title: Text,
   pub readonly tasks: List<Task>,
   pub readonly links: Map<Cell, Link>,
+  last_order: List<Int>? = none,
 } where tasks.size <= max_tasks
   // No two tasks have the same id.
   claim every later in 0..@tasks.size {
@@ -73,6 +76,34 @@ pub fn Project.cell(self, task: Size, source: Size) -> Cell {
   Cell { task: @tasks[task].id, source: @tasks[source].id }
 }
 
+// Each task's place in the last order. It's none unless that has each task once, as a file that
+// was changed by hand may not.
+pub fn Project.last_places(self) -> List<Size>? {
+  claim never panics
+  claim if result is some(places) {
+    places.size == @tasks.size
+      and every index, task in @tasks { @last_order?.get(places[index]) == task.id }
+  }
+
+  ids = try @last_order
+  places: List<Size> = @tasks.filter_map(task => ids.find(task.id))
+  if places.size == @tasks.size == ids.size { places } else { none }
+}
+
+// Makes an edit, and remembers `order`, which has the tasks' indexes in working order before it. If
+// the edit changes nothing, then neither does this.
+pub fn Project.change(edit self, order: [Size], make_change: pure fn(edit Project)) {
+  earlier = replace(edit @last_order, order.map(task => @tasks[task].id))
+  unedited = copy self
+  make_change(edit self)
+  if self == unedited { @last_order = earlier }
+}
+
+// Whether the two differ in nothing but their last order.
+pub fn Project.has_contents_of(self, other: Project) -> Bool {
+  @title == other.title and @tasks == other.tasks and @links == other.links
+}
+
 // Returns false if the project is full.
 pub fn Project.add_task(edit self, name: Str) -> Bool {
   claim result == (old @tasks.size < max_tasks)
@@ -94,6 +125,7 @@ pub fn Project.add_task(edit self, name: Str) -> Bool {
   var id = 1
   while @tasks.any(task => task.id == id) { id += 1 }
   @tasks.push(Task { id, name })
+  if edit @last_order is some(ids) { ids.push(id) }
   true
 }
 
@@ -133,6 +165,7 @@ pub fn Project.remove_task(edit self, id: Int) {
 
   @links.retain((cell, _) => cell.task != id and cell.source != id)
   @tasks.retain(task => task.id != id)
+  if edit @last_order is some(ids) { ids.retain(other => other != id) }
 }
 
 // Gives a cell this strength, or erases it if there's none. A link that stays keeps its wording and

@@ -152,7 +152,8 @@ fn rank_box(
   costs = costs_within(project, members, cost)
   undiscounted = costs_within(project, members, undiscounted_cost)
   (unagreed_within, refused_within) = (unagreed.among(members), refused.among(members))
-  order = best_order(costs, undiscounted, unagreed_within, refused_within)
+  last = last_order_within(project, members)
+  order = best_order(costs, undiscounted, unagreed_within, refused_within, last)
   proof pigeonhole_in_range(order, member => member, 0, members.size)
   for member, task in members {
     invariant every other, own in leader_of {
@@ -178,6 +179,20 @@ fn box_of(leader_of: [Size], leader: Size) -> List<Size> {
   }
 
   indexes(leader_of.size).filter(task => leader_of[task] == leader)
+}
+
+// The positions in `members`, in the order that those tasks had before the last edit.
+fn last_order_within(project: Project, members: [Size]) -> List<Size>? {
+  proved require every task in members { task < project.size() }
+  claim never panics
+  claim if result is some(order) {
+    order.size == members.size
+      and order.all_distinct(member => member)
+      and every member in order { member < members.size }
+  }
+
+  places = try project.last_places()
+  indexes(members.size).sorted_by(member => places[members[member]])
 }
 
 fn costs_within(project: Project, members: [Size], cost_of: fn(Link) -> Cost) -> Costs {

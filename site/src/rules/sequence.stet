@@ -18,8 +18,43 @@ const moves_per_shake = 3
 // `undiscounted` is what the costs were before any assumption was agreed. A large box is searched
 // by those first, so that agreeing to an assumption doesn't send the search down another path.
 // A link of `unagreed` is left pointing backward only if it lies on a circle of such links, and so
-// is one of `refused`.
+// is one of `refused`. `last` is the order that the tasks were in before, if that's known.
 pub fn best_order(
+  costs: Costs,
+  undiscounted: Costs,
+  unagreed: Relation,
+  refused: Relation,
+  last: List<Size>?,
+) -> List<Size> {
+  proved require undiscounted.size() == costs.size() and has_no_self_links(costs)
+  proved require come_first(costs, unagreed, 1) and come_first(costs, refused, refused_units)
+  proved require if last is some(before) { is_order(costs, before) }
+  claim terminates
+  claim never panics
+  claim is_order(costs, result) and is_tight(costs, result)
+  claim if costs.size() <= exact_limit { is_cheapest(costs, result) }
+  claim assumes_only_on_circles(unagreed, result) and assumes_only_on_circles(refused, result)
+
+  // The order changes only to a cheaper one.
+  claim if last is some(before) {
+    result == before or cost_of(costs, result) < cost_of(costs, before)
+  }
+
+  // Remembering an order never leaves the client with more to assume.
+  claim cost_of(costs, result)
+    <= cost_of(costs, fresh_order(costs, undiscounted, unagreed, refused))
+  claim if last is none {
+    result == fresh_order(costs, undiscounted, unagreed, refused)
+  }
+
+  fresh = fresh_order(costs, undiscounted, unagreed, refused)
+  kept = spared(costs, unagreed, refused, polished(costs, last else return fresh))
+  proof orders_have_same_tasks(costs, kept, fresh)
+  if costs.total(fresh) < costs.total(kept) { fresh } else { kept }
+}
+
+// The order that's found from the costs alone.
+fn fresh_order(
   costs: Costs,
   undiscounted: Costs,
   unagreed: Relation,
@@ -33,17 +68,32 @@ pub fn best_order(
   claim if costs.size() <= exact_limit { is_cheapest(costs, result) }
   claim assumes_only_on_circles(unagreed, result) and assumes_only_on_circles(refused, result)
 
-  var order = if costs.size() <= exact_limit {
+  order = if costs.size() <= exact_limit {
     exact_order(costs)
   } else {
     polished(costs, polished(undiscounted, searched_order(undiscounted)))
   }
 
-  spec first = order
   proof if costs.size() <= exact_limit { cheapest_is_tight(costs, order) }
+  spared(costs, unagreed, refused, order)
+}
+
+// Drops each assumption that's ruled out or not agreed, where other links would do.
+fn spared(
+  costs: Costs,
+  unagreed: Relation,
+  refused: Relation,
+  take order: List<Size>,
+) -> List<Size> {
+  proved require come_first(costs, unagreed, 1) and come_first(costs, refused, refused_units)
+  proved require are_in(costs, order) and is_tight(costs, order)
+  claim terminates
+  claim never panics
+  claim is_improved(costs, result, old order) and is_tight(costs, result)
+  claim assumes_only_on_circles(unagreed, result) and assumes_only_on_circles(refused, result)
 
   loop {
-    invariant is_tight(costs, order) and is_improved(costs, order, first)
+    invariant is_tight(costs, order) and is_improved(costs, order, old order)
     decreases cost_of(costs, order)
 
     order = sparing(costs, refused, order) else sparing(costs, unagreed, order) else return order

@@ -12,7 +12,7 @@ fn drawn_costs(size: Size, seed: u16, percent: Int) -> Costs {
 fn unanswered_order(costs: Costs) -> List<Size> {
   in_units = Costs.of(costs.size(), (a, b) => cost_unit * costs.rows[a][b])
   unagreed = Relation.of(costs.size(), (a, b) => costs.rows[a][b] > 0)
-  best_order(in_units, costs, unagreed, Relation.of(costs.size(), (_, _) => false))
+  best_order(in_units, costs, unagreed, Relation.of(costs.size(), (_, _) => false), none)
 }
 
 fn plain_total(costs: Costs, order: [Size]) -> Int {

@@ -54,8 +54,8 @@ fn read(file: File) -> Project {
 
 // The browser keeps just one project, so this asks before it replaces someone's own work.
 fn replace_project(take project: Project) -> Bool {
-  has_own_work =
-    workspace.project.size() > 0 and Example.all.all(it => it.project() != workspace.project)
+  has_own_work = workspace.project.size() > 0
+    and Example.all.all(it => not it.project().has_contents_of(workspace.project))
   if has_own_work {
     detail = "This browser keeps one project at a time. To keep this one, download it first."
     is_sure = await dialog.confirm(

@@ -122,7 +122,7 @@ test "whatever moves the rows, a press paints nothing until they rest, and then 
   shown =
     rows(tab).map(name => project.tasks.find_where(it => it.name == name) else panic("{name}"))
   click_cell(tab, 2, 0)
-  project.paint(project.cell(shown[2], shown[0]), :medium)
+  projects.make_edit(edit project, it => it.paint(it.cell(shown[2], shown[0]), :medium))
   expect saved_project(tab) == project
 }
 
@@ -145,12 +145,13 @@ test "a stroke off any side of a scrolled grid paints just the cells on its way 
   [sheet, corner, board] = [".sheet", ".corner", ".board"].map(it => tab.bounding_box(css(it)))
     else panic("there are three")
   side = board.width / 50.0
+  var seen = List<(Int, Int)>()
   for step in 0..=19 {
     (row, column) = (26 + down * min(step, 14), 24 + right * step)
     (x, y) = (board.x + (F64(column) + 0.5) * side, board.y + (F64(row) + 0.5) * side)
     if corner.x + corner.width < x < sheet.x + sheet.width
         and corner.y + corner.height < y < sheet.y + sheet.height {
-      project.paint(project.cell(row, column), :medium)
+      seen.push((row, column))
     }
 
     tab.point_at(css(".sheet"), x - sheet.x, y - sheet.y)
@@ -158,5 +159,9 @@ test "a stroke off any side of a scrolled grid paints just the cells on its way 
   }
 
   tab.pointer_up()
+  projects.make_edit(edit project, it => {
+    for (row, column) in seen { it.paint(it.cell(row, column), :medium) }
+  })
+
   expect saved_project(tab) == project
 }

@@ -36,9 +36,12 @@ pub fn show_untangled(is_wanted: Bool) { @untangling.set(is_wanted) }
 
 // Makes a change as one step to undo. Typing that goes on in the same `field` joins the last step.
 pub fn change(make_change: pure fn(edit Project), field: Field? = none) {
+  (shown, order) = (@project, @plan.order)
   before = @saved.change(it => {
     original = copy it
-    make_change(edit it)
+
+    // Another tab may have saved since this one worked out its plan.
+    it.change(if it == shown { order } else { untangle(it).order }, make_change)
     original
   })
 

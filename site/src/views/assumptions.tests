@@ -1,5 +1,7 @@
 import test_tabs { css, open_tab }
-import ../helpers { backward_cells, cards, click_cell, drawn_links, open_project, open_sketch, rows }
+import ../helpers {
+  backward_cells, cards, click_cell, drawn_links, open_project, open_sketch, rows,
+}
 import ../rules/helpers as projects
 
 with test_tabs
@@ -120,10 +122,10 @@ test "a link that was ruled out but still points backward stays in the list, wit
   tab.click("Can't assume: A without B")
   expect tab.count(css(".alert")) == 0
   tab.click("Can't assume: B without A")
-  expect cards(tab) == ["A starts without B"] and tab.has_text(css(".alert"), "no better order")
+  expect cards(tab) == ["B starts without A"] and tab.has_text(css(".alert"), "no better order")
   expect tab.has_text(css(".toast"), "No order was found")
-  expect not tab.has_text(css(".toast"), "instead: A without B")
-  expect drawn_links(tab, ".backward") == ["A < B"]
+  expect tab.texts(css(".toast")).count(text => text.contains("instead")) == 1
+  expect drawn_links(tab, ".backward") == ["B < A"]
 }
 
 test "pointing at a card traces its circle on the grid, in either order" {

@@ -1,5 +1,4 @@
-// The lemmas that the greedy order loses no task, and that the links which come first decide the
-// cost.
+// The lemmas that no order loses a task, and that the links which come first decide the cost.
 part of sequence
 
 proof fn taking_one(costs: Costs, order: [Size], left: [Size], next: Size) {
@@ -11,6 +10,17 @@ proof fn taking_one(costs: Costs, order: [Size], left: [Size], next: Size) {
   at = left.find(next) else return
   filter_all(left[..at], task => task != next)
   filter_all(left[at + 1..], task => task != next)
+}
+
+proof fn orders_have_same_tasks(costs: Costs, first: [Size], second: [Size]) {
+  require is_order(costs, first) and is_order(costs, second)
+  claim is_permutation(first, second)
+
+  pigeonhole_in_range(first, task => task, 0, costs.size())
+  pigeonhole_in_range(second, task => task, 0, costs.size())
+  prove every task: Size { first.has(task) == second.has(task) }
+  prove every task: Size { first.count_of(task) <= 1 and second.count_of(task) <= 1 }
+  prove every task: Size { first.count_of(task) == second.count_of(task) }
 }
 
 // The links that come first cost whole multiples, and all the others add less than one more.
