@@ -1,4 +1,5 @@
 // A project remembers its working order from one edit to the next.
+import json
 import random
 import test_tabs { BrowserTab, css, open_tab, wait }
 import ./helpers { cards, choose, click_link, move_down, open_project, rows, saved_project }
@@ -22,6 +23,47 @@ fn expect_only_the_weak_link_to_confirm(tab: BrowserTab) {
 
 test "one new weak link leaves what the client has agreed, and is all that there is to confirm" {
   expect_only_the_weak_link_to_confirm(open_chain_and_paint())
+}
+
+test "that order comes back after a reload, and from the project's file" {
+  tab = open_chain_and_paint()
+  tab.reload()
+  expect_only_the_weak_link_to_confirm(tab)
+
+  tab.click("Download")
+  tab.click("Whole project (JSON)")
+  for label in ["New", "Blank project", "Replace"] { tab.click(label) }
+  choose(tab, "saved.json", tab.downloads()[0].body)
+  tab.click("Assumptions")
+  expect_only_the_weak_link_to_confirm(tab)
+}
+
+test "a file that's opened takes no order from the project that it replaces, until Undo" {
+  tab = open_chain_and_paint()
+  choose(tab, "same.json", projects.older_file(saved_project(tab)).bytes)
+  tab.click("Replace")
+  expect cards(tab) == ["I starts without H"]
+  tab.click("Undo")
+  expect_only_the_weak_link_to_confirm(tab)
+}
+
+test "an edit keeps the order that another tab has just saved, though this one hasn't heard yet" {
+  var project = projects.sketch([".w", "w."])
+  tab = open_project(project)
+  projects.make_edit(edit project, it => it.paint(it.cell(0, 1), :strong))
+  projects.make_edit(edit project, it => it.paint(it.cell(0, 1), :weak))
+  tab.store(:local, "project", json.encode(project), is_heard: false)
+  expect cards(tab) == ["A starts without B"]
+  tab.type("Project title", "S")
+  expect cards(tab) == ["B starts without A"]
+}
+
+test "an example that's been changed back is still replaced without a question" {
+  tab = open_tab("/")
+  for _ in 0..2 { tab.click("Agreed: Facade without Energy model") }
+  tab.click("New")
+  tab.click("Blank project")
+  expect tab.count(css(".row-name")) == 0
 }
 
 test "of two equal assumptions, the one that's listed stays until the other is cheaper" {
@@ -104,6 +146,7 @@ test "whatever the edit, and whichever order is showing, a loop changes only to 
   }
 
   tab = open_project(project, is_untangled: is_untangled)
+  tab.set_frame_rate(4)
   var edits = Edit.all[..] + Edit.all, before = working_order(tab)
   rng.shuffle(edit edits)
   for change in edits {
@@ -111,5 +154,27 @@ test "whatever the edit, and whichever order is showing, a loop changes only to 
     after = working_order(tab)
     projects.expect_kept_or_cheaper(saved_project(tab), before, after)
     before = after
+  }
+}
+
+test "Undo and Redo each bring back exactly the order that the project had" {
+  set_time_limit(120s)
+  var project = projects.tangle(14, 25, 1)
+  for cell in project.links.keys() { project.paint(cell, :weak) }
+  tab = open_project(project)
+  var orders: List<List<Int>> = [working_order(tab)]
+  for pick, change in [Edit.rule_out, Edit.remove, Edit.agree, Edit.rule_out, Edit.add] {
+    make(tab, change, pick, 0)
+    orders.push(working_order(tab))
+  }
+
+  for order in reverse orders[..orders.size - 1] {
+    tab.click("Undo")
+    expect working_order(tab) == order
+  }
+
+  for order in orders[1..] {
+    tab.click("Redo")
+    expect working_order(tab) == order
   }
 }
