@@ -17,6 +17,8 @@ pub type Answer = open | agreed | refused
 // `wording` is what would be assumed in place of the real result.
 pub data Link { strength: Strength, answer: Answer = :open, wording: Text = "" }
 
+pub fn Link.has_notes(self) -> Bool { @answer != :open or not unicode.trim(@wording).is_empty() }
+
 // A place in the grid, where `task` needs the results of `source`. Both are ids, so a cell means
 // the same whatever order the tasks are in.
 pub data Cell { task: Int, source: Int }

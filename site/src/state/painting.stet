@@ -1,5 +1,6 @@
 // The brush, and the stroke that's being made with it. A stroke changes the project only when it
 // ends, so the rows hold still under the pointer, and one that's interrupted leaves nothing behind.
+import widgets/toasts
 import ../rules/project { Cell, Strength }
 import ../rules/spots { Spot, line }
 import ./workspace
@@ -62,7 +63,14 @@ pub fn dab(cell: Cell) {
 }
 
 fn paint(cells: [Cell], strength: Strength?) {
+  noted = cells.count(cell => workspace.project.links.get(cell)?.has_notes() else false)
   workspace.change(project => {
     for cell in cells { project.paint(cell, strength) }
   })
+
+  if strength is none and noted > 0 {
+    links = noted.with_noun("link", "links")
+    them = if noted == 1 { "it" } else { "them" }
+    toasts.show("Cleared {links} with wording or an answer. Undo brings {them} back.")
+  }
 }

@@ -1,9 +1,10 @@
-import test_tabs { css, open_tab, wait }
+import test_tabs { BrowserTab, css, open_tab, wait }
 import ../helpers {
   click_cell, drawn_links, open_project, open_sketch, point_at_cell, point_of, rows, rows_under,
   saved_project,
 }
 import ../rules/helpers as projects
+import ../rules/project { Answer, Link, Project }
 
 with test_tabs
 
@@ -164,4 +165,63 @@ test "a stroke off any side of a scrolled grid paints just the cells on its way 
   })
 
   expect saved_project(tab) == project
+}
+
+// Each toast's text, without the button that dismisses it.
+fn notices(tab: BrowserTab) -> List<Text> {
+  tab.texts(css(".toast")).map(it => it.replace(" ×", ""))
+}
+
+// A needs B, with wording, and C, which is ruled out, and D, with neither.
+fn noted_links() -> Project {
+  var project = projects.sketch([".www", "....", "....", "...."])
+  project.set_wording(project.cell(0, 1), "Two doors")
+  project.set_answer(project.cell(0, 2), :refused)
+  project
+}
+
+test "a drag that clears wording and answers says so once, and Undo brings them back" {
+  tab = open_project(noted_links(), is_untangled: false)
+  tab.click("Erase")
+  point_at_cell(tab, 0, 1)
+  tab.pointer_down()
+  point_at_cell(tab, 0, 3)
+  point_at_cell(tab, 0, 1)
+  expect notices(tab) == []
+  tab.pointer_up()
+  expect drawn_links(tab) == []
+  expect notices(tab) == ["Cleared 2 links with wording or an answer. Undo brings them back."]
+  tab.click("Undo")
+  expect saved_project(tab) == noted_links()
+}
+
+test "clearing a plain link shows no notice, and nor does repainting one that has wording" {
+  tab = open_project(noted_links(), is_untangled: false)
+  tab.click("Erase")
+  click_cell(tab, 0, 3)
+  tab.click("Strong")
+  click_cell(tab, 0, 1)
+  expect drawn_links(tab) == ["A < B", "A < C"] and drawn_links(tab, ".strong") == ["A < B"]
+  expect notices(tab) == []
+}
+
+test "a click or a key says that it cleared notes, and the link is blank when it's painted again" {
+  var project = projects.sketch([".m", ".."])
+  cell = project.cell(0, 1)
+  (answer, wording, has_notes) =
+    each((Answer.agreed, "", true), (Answer.open, "Two doors", true), (Answer.open, " \n", false))
+
+  project.set_answer(cell, answer)
+  project.set_wording(cell, wording)
+  tab = open_project(project, is_untangled: false)
+  if each(true, false) {
+    click_cell(tab, 0, 1)
+  } else {
+    for key in ["down", "right", "space"] { tab.press_in(css(".board"), key) }
+  }
+
+  notice = "Cleared 1 link with wording or an answer. Undo brings it back."
+  expect notices(tab) == if has_notes { [notice] } else { [] }
+  click_cell(tab, 0, 1)
+  expect saved_project(tab).links.get(cell) == Link { strength: :medium }
 }
