@@ -14,7 +14,7 @@ pub data StageLines { key number: Int, lines: List<Text> }
 
 pub data Brief { title: Text, summary: Text, items: List<Item>, stages: List<StageLines> }
 
-pub const work_order_note = "What's in one stage can go on side by side. Work through a loop in order, and check its assumptions before moving on."
+pub const work_order_note = "What's in one stage can go on side by side. Work through a loop in order, and check each assumption as soon as the task that it's about is done."
 
 // Whether the item names the link's two tasks the right way round, and has its answer and wording.
 spec fn says(project: Project, it: Item, cell: Cell, link: Link) -> Bool {

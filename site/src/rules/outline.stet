@@ -110,6 +110,17 @@ pub fn assumed_at(project: Project, plan: Plan, place: Size) -> List<Text> {
   plan.assumptions.filter(mark => mark.row == place).map(mark => project.name_of(mark.cell.source))
 }
 
+// The names of the tasks that assumed the results of the task at this place, in working order.
+pub fn checked_at(project: Project, plan: Plan, place: Size) -> List<Text> {
+  claim every mark in plan.marks {
+    if mark.column == place and mark.row < place { result.has(project.name_of(mark.cell.task)) }
+  }
+
+  claim result.size == plan.marks.count(mark => mark.column == place and mark.row < place)
+
+  plan.assumptions.filter(mark => mark.column == place).map(mark => project.name_of(mark.cell.task))
+}
+
 test "loops are lettered past Z" {
   group = Group { start: 0, end: 2, stage: 1 }
   expect [0, 25, 26, 39].map(number => Loop { number, group }.letter()) == ["A", "Z", "AA", "AN"]

@@ -40,8 +40,8 @@ test "the brief's work order is the Work order tab's, and has each task once" {
   project = projects.many_loops(u16(each(0..6)))
   tab = open_project(project)
   tab.click("Work order")
-  steps =
-    tab.texts(css(".work-order :is(h3, .step)")).map(text => Text(text.cut_text(" assumes").0))
+  steps = tab.texts(css(".work-order :is(h3, .step)"))
+    .map(text => Text(text.cut_text(" assumes").0.cut_text(" then check").0))
   tab.click("Brief for the client")
   listed = tab.texts(css(".brief :is(dt, dd p)"))
     .flat_map(line => line.split_text(" → ").map(it => Text(it)))

@@ -43,3 +43,4 @@ ul > .step, .loop {
 .loop .step::marker { color: var(--hue); font-weight: 600 }
 .step { overflow-wrap: anywhere }
 small { margin-left: 0.25rem; color: var(--backward-text); font-size: 0.86rem }
+small.check { color: var(--forward) }

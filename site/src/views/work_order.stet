@@ -1,6 +1,6 @@
 // The staged work order.
 import ../rules/brief { work_order_note }
-import ../rules/outline { Loop, assumed_at, loop_at, stages_of }
+import ../rules/outline { Loop, assumed_at, checked_at, loop_at, stages_of }
 import ../rules/project { Cell }
 import ../state/cursor
 import ../state/workspace
@@ -41,6 +41,7 @@ view LoopSteps(own: Loop) {
 view Step(place: Size) {
   task = workspace.project.tasks.get(workspace.plan.order.get(place) else return) else return
   assumed = assumed_at(workspace.project, workspace.plan, place)
+  checked = checked_at(workspace.project, workspace.plan, place)
   own_cell = Cell { task: task.id, source: task.id }
 
   <li
@@ -50,5 +51,8 @@ view Step(place: Size) {
   >
     {task.label()}
     if not assumed.is_empty() { " " <small>"assumes {assumed.join(", ")}"</small> }
+    if not checked.is_empty() {
+      " " <small class="check">"then check what {checked.join(", ")} assumed"</small>
+    }
   </li>
 }
