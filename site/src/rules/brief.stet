@@ -91,7 +91,10 @@ fn summary(project: Project, plan: Plan) -> Text {
   }
 
   loops = loops_of(plan).size.with_noun("loop", "loops")
-  "{tasks} in {stages}, with {loops} broken by {plan.assumptions.size.with_noun("assumption", "assumptions")}."
+  assumptions = plan.assumptions.size.with_noun("assumption", "assumptions")
+  unresolved = plan.assumptions.count(mark => mark.link.answer == :refused)
+  if unresolved == 0 { return "{tasks} in {stages}, with {loops} broken by {assumptions}." }
+  "{tasks} in {stages}, with {loops} and {assumptions}. Ruled out and unresolved: {unresolved.with_commas()}."
 }
 
 fn line(project: Project, plan: Plan, group: Group) -> Text {

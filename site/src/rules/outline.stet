@@ -99,15 +99,22 @@ pub fn stages_of(plan: Plan) -> List<Stage> {
   stages
 }
 
-// The names of the tasks whose results are assumed by the task at this place.
+// The names of the tasks whose results are assumed by the task at this place, each with a flag if
+// that assumption is ruled out.
 pub fn assumed_at(project: Project, plan: Plan, place: Size) -> List<Text> {
   claim every mark in plan.marks {
-    if mark.row == place and mark.column > place { result.has(project.name_of(mark.cell.source)) }
+    if mark.row == place and mark.column > place {
+      name = project.name_of(mark.cell.source)
+      if mark.link.answer == :refused { result.has("{name} (ruled out)") } else { result.has(name) }
+    }
   }
 
   claim result.size == plan.marks.count(mark => mark.row == place and mark.column > place)
 
-  plan.assumptions.filter(mark => mark.row == place).map(mark => project.name_of(mark.cell.source))
+  plan.assumptions.filter(mark => mark.row == place).map(mark => {
+    name = project.name_of(mark.cell.source)
+    if mark.link.answer == :refused { "{name} (ruled out)" } else { name }
+  })
 }
 
 // The names of the tasks that assumed the results of the task at this place, in working order.

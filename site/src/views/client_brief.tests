@@ -58,6 +58,34 @@ test "a link that's ruled out but still points backward is in the brief, as unre
   expect tab.texts(css(".brief .badge")) == ["Ruled out, and unresolved"]
 }
 
+test "a loop isn't called broken until its ruled-out assumption is allowed again" {
+  var project = projects.sketch([".w", "s."])
+  project.rename_task(1, "Roof")
+  project.rename_task(2, "Walls")
+  for cell in project.links.keys() { project.set_answer(cell, :refused) }
+  tab = open_project(project)
+  tab.click("Work order")
+  expect tab.texts(css(".step"))[0] == "Roof assumes Walls (ruled out)"
+  tab.click("Brief for the client")
+  expect tab.texts(css(".summary"))
+    == ["2 tasks in 1 stage, with 1 loop and 1 assumption. Ruled out and unresolved: 1."]
+
+  for label in ["Close", "Assumptions", "Allow again: Roof without Walls", "Brief for the client"] {
+    tab.click(label)
+  }
+
+  expect tab.texts(css(".summary")) == ["2 tasks in 1 stage, with 1 loop broken by 1 assumption."]
+}
+
+test "the summary counts only the ruled-out links that are assumed" {
+  var project = projects.sketch([".w....", "w.....", "...w..", "..w...", ".....w", "....w."])
+  for cell in project.links.keys()[..5] { project.set_answer(cell, :refused) }
+  tab = open_project(project)
+  tab.click("Brief for the client")
+  expect tab.texts(css(".summary"))
+    == ["6 tasks in 1 stage, with 3 loops and 3 assumptions. Ruled out and unresolved: 2."]
+}
+
 test "the brief is copied as plain text" {
   tab = open_sketch([".s..", "w...", "m...", "...."])
   tab.click("Brief for the client")

@@ -44,6 +44,14 @@ test "a source's step says whose assumptions to check, in working order" {
   expect tab.texts(css(".step")) == ["A assumes C", "B assumes C", "C then check what A, B assumed"]
 }
 
+test "only the source of an assumption that's ruled out is flagged" {
+  var project = projects.sketch([".ww", "s..", "s.."])
+  for cell in [project.cell(0, 1), project.cell(1, 0)] { project.set_answer(cell, :refused) }
+  tab = open_project(project)
+  tab.click("Work order")
+  expect tab.texts(css(".step"))[0] == "A assumes B (ruled out), C"
+}
+
 test "the tab and the brief both say when to check an assumption" {
   note = "What's in one stage can go on side by side. Work through a loop in order, and check each assumption as soon as the task that it's about is done."
   tab = open_tab("/")
@@ -66,7 +74,11 @@ test "whatever the project, a task's step says just what's drawn backward in its
   backward = backward_cells(tab, project)
   tab.click("Work order")
   steps = project.tasks.map(task => {
-    names = backward.filter(cell => cell.task == task.id).map(cell => project.name_of(cell.source))
+    names = backward.filter(cell => cell.task == task.id).map(cell => {
+      flag = if project.links.get(cell)?.answer == :refused { " (ruled out)" } else { "" }
+      "{project.name_of(cell.source)}{flag}"
+    })
+
     others = backward.filter(cell => cell.source == task.id).map(cell => project.name_of(cell.task))
     var step = copy task.name
     if not names.is_empty() { step.add(" assumes {names.join(", ")}") }
