@@ -2,6 +2,7 @@
 import unicode
 import ./groups { Group }
 import ./marks { Mark }
+import ./names { Names, names_of }
 import ./outline { loops_of, stages_of }
 import ./plan { Plan, untangle }
 import ./project { Answer, Cell, Link, Project }
@@ -17,27 +18,27 @@ pub data Brief { title: Text, summary: Text, items: List<Item>, stages: List<Sta
 pub const work_order_note = "What's in one stage can go on side by side. Work through a loop in order, and check each assumption as soon as the task that it's about is done."
 
 // Whether the item names the link's two tasks the right way round, and has its answer and wording.
-spec fn says(project: Project, it: Item, cell: Cell, link: Link) -> Bool {
-  it.link == "{project.name_of(cell.task)} starts without {project.name_of(cell.source)}"
+spec fn says(names: Names, it: Item, cell: Cell, link: Link) -> Bool {
+  it.link == "{names.of(cell.task)} starts without {names.of(cell.source)}"
     and (it.status == "Agreed") == (link.answer == :agreed)
     and (it.status == "To confirm") == (link.answer == :open)
     and (unicode.trim(link.wording).is_empty() or it.wording == unicode.trim(link.wording))
 }
 
 // Whether the text is the names of the group's tasks, in working order.
-spec fn lists(project: Project, plan: Plan, text: Str, group: Group) -> Bool {
+spec fn lists(names: Names, plan: Plan, text: Str, group: Group) -> Bool {
   group.start <= group.end <= plan.order.size
-    and (every task in plan.order[group.start..group.end] { task < project.size() })
+    and (every task in plan.order[group.start..group.end] { task < names.tasks.size })
     and text
-      == plan.order[group.start..group.end].map(task => project.tasks[task].label()).join(" → ")
+      == plan.order[group.start..group.end].map(task => names.tasks[task].name).join(" → ")
 }
 
 pub fn brief(project: Project, plan: Plan) -> Brief {
   // The client sees every assumption, in order, and nothing else.
   claim result.items.size == plan.assumptions.size
   claim every i, mark in plan.assumptions {
-    says(project, result.items[i], mark.cell, mark.link)
-      and result.items[i].risk == risk(project, plan, mark)
+    says(names_of(project), result.items[i], mark.cell, mark.link)
+      and result.items[i].risk == risk(names_of(project), plan, mark)
   }
 
   // They see every stage under its own number, with a line for each of its loops and other tasks.
@@ -45,18 +46,19 @@ pub fn brief(project: Project, plan: Plan) -> Brief {
   claim every i, stage in stages_of(plan) {
     result.stages[i].number == i + 1
       and result.stages[i].lines.size == stage.groups.size
-      and every j, group in stage.groups { lists(project, plan, result.stages[i].lines[j], group) }
+      and every j, group in stage.groups { lists(names_of(project), plan, result.stages[i].lines[j], group) }
   }
 
+  names = names_of(project)
   stages = stages_of(plan).map(stage => StageLines {
     number: stage.number,
-    lines: stage.groups.map(group => line(project, plan, group)),
+    lines: stage.groups.map(group => line(names, plan, group)),
   })
 
   Brief {
     title: project.label(),
     summary: summary(project, plan),
-    items: plan.assumptions.map(mark => item(project, plan, mark)),
+    items: plan.assumptions.map(mark => item(names, plan, mark)),
     stages,
   }
 }
@@ -74,7 +76,7 @@ pub proof fn client_hears_of_every_backward_link(project: Project, row: Size, co
 
   claim if brief(project, plan) returns document {
     if project.links.get(cell) is some(link) {
-      any it in document.items { says(project, it, cell, link) }
+      any it in document.items { says(names_of(project), it, cell, link) }
     }
   }
 
@@ -97,23 +99,23 @@ fn summary(project: Project, plan: Plan) -> Text {
   "{tasks} in {stages}, with {loops} and {assumptions}. Ruled out and unresolved: {unresolved.with_commas()}."
 }
 
-fn line(project: Project, plan: Plan, group: Group) -> Text {
-  plan.order[group.start..group.end].map(task => project.tasks[task].label()).join(" → ")
+fn line(names: Names, plan: Plan, group: Group) -> Text {
+  plan.order[group.start..group.end].map(task => names.tasks[task].name).join(" → ")
 }
 
-fn item(project: Project, plan: Plan, mark: Mark) -> Item {
+fn item(names: Names, plan: Plan, mark: Mark) -> Item {
   wording = unicode.trim(mark.link.wording)
   Item {
-    link: "{project.name_of(mark.cell.task)} starts without {project.name_of(mark.cell.source)}",
+    link: "{names.of(mark.cell.task)} starts without {names.of(mark.cell.source)}",
     wording: if wording.is_empty() { "The assumption is still to be written." } else { wording },
-    risk: risk(project, plan, mark),
+    risk: risk(names, plan, mark),
     status: status(mark.link.answer),
   }
 }
 
-pub fn risk(project: Project, plan: Plan, mark: Mark) -> Text {
-  names = rework(plan, mark).at_risk.map(id => project.name_of(id))
-  "If it's wrong, revisit {names.join(", ")}."
+pub fn risk(names: Names, plan: Plan, mark: Mark) -> Text {
+  at_risk = rework(plan, mark).at_risk.map(id => names.of(id))
+  "If it's wrong, revisit {at_risk.join(", ")}."
 }
 
 table status(answer: Answer) -> Str {

@@ -3,8 +3,8 @@ part proofs/outline
 
 import ./groups { Group }
 import ./marks { Mark, are_row_by_row }
+import ./names { Names }
 import ./plan { Plan }
-import ./project { Project }
 
 // A box, which the page calls a loop. `number` counts the boxes from 0, in working order.
 pub data Loop { number: Size, group: Group }
@@ -101,10 +101,10 @@ pub fn stages_of(plan: Plan) -> List<Stage> {
 
 // The names of the tasks whose results are assumed by the task at this place, each with a flag if
 // that assumption is ruled out.
-pub fn assumed_at(project: Project, plan: Plan, place: Size) -> List<Text> {
+pub fn assumed_at(names: Names, plan: Plan, place: Size) -> List<Text> {
   claim every mark in plan.marks {
     if mark.row == place and mark.column > place {
-      name = project.name_of(mark.cell.source)
+      name = names.of(mark.cell.source)
       if mark.link.answer == :refused { result.has("{name} (ruled out)") } else { result.has(name) }
     }
   }
@@ -112,20 +112,20 @@ pub fn assumed_at(project: Project, plan: Plan, place: Size) -> List<Text> {
   claim result.size == plan.marks.count(mark => mark.row == place and mark.column > place)
 
   plan.assumptions.filter(mark => mark.row == place).map(mark => {
-    name = project.name_of(mark.cell.source)
+    name = names.of(mark.cell.source)
     if mark.link.answer == :refused { "{name} (ruled out)" } else { name }
   })
 }
 
 // The names of the tasks that assumed the results of the task at this place, in working order.
-pub fn checked_at(project: Project, plan: Plan, place: Size) -> List<Text> {
+pub fn checked_at(names: Names, plan: Plan, place: Size) -> List<Text> {
   claim every mark in plan.marks {
-    if mark.column == place and mark.row < place { result.has(project.name_of(mark.cell.task)) }
+    if mark.column == place and mark.row < place { result.has(names.of(mark.cell.task)) }
   }
 
   claim result.size == plan.marks.count(mark => mark.column == place and mark.row < place)
 
-  plan.assumptions.filter(mark => mark.column == place).map(mark => project.name_of(mark.cell.task))
+  plan.assumptions.filter(mark => mark.column == place).map(mark => names.of(mark.cell.task))
 }
 
 test "loops are lettered past Z" {

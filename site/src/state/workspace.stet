@@ -3,6 +3,7 @@ import storage
 import extra/undo
 import ../rules/examples { Example }
 import ../rules/marks { marks }
+import ../rules/names { names_of }
 import ../rules/plan { untangle }
 import ../rules/project { Answer, Cell, Project }
 import ../rules/sequence { indexes }
@@ -20,6 +21,7 @@ var last_field: Field? = none
 
 pub live project = @saved.value
 pub live plan = untangle(@project)
+pub live names = names_of(@project)
 pub live is_unreadable = @saved.is_unreadable
 pub live can_undo = @history.can_undo()
 pub live can_redo = @history.can_redo()

@@ -40,8 +40,8 @@ view LoopSection(section: Section) {
 }
 
 view Card(mark: Mark) {
-  live task_name = workspace.project.name_of(mark.cell.task)
-  live source_name = workspace.project.name_of(mark.cell.source)
+  live task_name = workspace.names.of(mark.cell.task)
+  live source_name = workspace.names.of(mark.cell.source)
 
   <li
     class="assumption {mark.link.answer.name}"
@@ -72,7 +72,7 @@ view Card(mark: Mark) {
       value={mark.link.wording}
       on.input={workspace.set_wording(mark.cell, value)}
     ></textarea>
-    <p class="risk">{risk(workspace.project, workspace.plan, mark)}</p>
+    <p class="risk">{risk(workspace.names, workspace.plan, mark)}</p>
     <Answers cell={mark.cell} answer={mark.link.answer}/>
   </li>
 }
@@ -118,9 +118,9 @@ view RuledOut() {
       for mark in @kept {
         <li class="ruled-out">
           <span>
-            <b>{workspace.project.name_of(mark.cell.task)}</b>
+            <b>{workspace.names.of(mark.cell.task)}</b>
             " waits for "
-            <b>{workspace.project.name_of(mark.cell.source)}</b>
+            <b>{workspace.names.of(mark.cell.source)}</b>
           </span>
           <AllowAgain cell={mark.cell}/>
         </li>
@@ -151,5 +151,5 @@ fn rule_out(cell: Cell) {
 }
 
 fn describe(cell: Cell) -> Text {
-  "{workspace.project.name_of(cell.task)} without {workspace.project.name_of(cell.source)}"
+  "{workspace.names.of(cell.task)} without {workspace.names.of(cell.source)}"
 }

@@ -39,9 +39,9 @@ view LoopSteps(own: Loop) {
 }
 
 view Step(place: Size) {
-  task = workspace.project.tasks.get(workspace.plan.order.get(place) else return) else return
-  assumed = assumed_at(workspace.project, workspace.plan, place)
-  checked = checked_at(workspace.project, workspace.plan, place)
+  task = workspace.names.tasks.get(workspace.plan.order.get(place) else return) else return
+  assumed = assumed_at(workspace.names, workspace.plan, place)
+  checked = checked_at(workspace.names, workspace.plan, place)
   own_cell = Cell { task: task.id, source: task.id }
 
   <li
@@ -49,7 +49,7 @@ view Step(place: Size) {
     on.pointerenter={cursor.preview(own_cell)}
     on.pointerleave={cursor.leave(own_cell)}
   >
-    {task.label()}
+    {task.name}
     if not assumed.is_empty() { " " <small>"assumes {assumed.join(", ")}"</small> }
     if not checked.is_empty() {
       " " <small class="check">"then check what {checked.join(", ")} assumed"</small>

@@ -1,0 +1,60 @@
+// What the cards, the work order and the brief call each task, so that no two can be confused.
+import unicode
+import ./project { Project, Task }
+import ./sequence { indexes }
+
+// The project's tasks, in the same order, under those names.
+pub type Names { pub readonly tasks: List<Task> }
+  // No two tasks have the same name.
+  claim every later in 0..@tasks.size {
+    every earlier in 0..later { @tasks[earlier].name != @tasks[later].name }
+  }
+  // Nor the same id.
+  claim every later in 0..@tasks.size {
+    every earlier in 0..later { @tasks[earlier].id != @tasks[later].id }
+  }
+
+// It's empty if there's no such task.
+pub fn Names.of(self, id: Int) -> Text {
+  claim every task in @tasks {
+    if task.id == id { result == task.name }
+  }
+
+  @tasks.first_where(task => task.id == id)?.name else ""
+}
+
+// Tasks that share a name get their numbers. If that would give one another task's name, all do.
+pub fn names_of(project: Project) -> Names {
+  // Each task keeps its own name, and gets no number but its own.
+  claim result.tasks.size == project.size() and every index, task in project.tasks {
+    named = result.tasks[index]
+    named.id == task.id
+      and (named.name == task.label() or named.name == "{task.label()} ({index + 1})")
+  }
+
+  // Tasks with the same name are all numbered, and not just the later ones.
+  claim every a, first in project.tasks {
+    every b, second in project.tasks {
+      if a != b and first.label() == second.label() {
+        result.tasks[a].name == "{first.label()} ({a + 1})"
+      }
+    }
+  }
+
+  labels = project.tasks.map(task => task.label())
+  looks = labels.map(label => look_of(label))
+  is_shared = looks.map(look => looks.count(other => other == look) > 1)
+  numbered = List.filled_by(labels.size, index => "{labels[index]} ({index + 1})")
+  would_clash =
+    indexes(labels.size).any(index => is_shared[index] and looks.has(look_of(numbered[index])))
+
+  Names {
+    tasks: List.filled_by(labels.size, index => Task {
+      id: project.tasks[index].id,
+      name: if is_shared[index] or would_clash { numbered[index] } else { labels[index] },
+    }),
+  }
+}
+
+// A page draws a run of spaces as one, and an accent the same however it was typed.
+fn look_of(name: Str) -> Text { unicode.words(unicode.nfc(name)).join(" ") }

@@ -1,0 +1,43 @@
+fn shown(typed: [Str]) -> List<Text> {
+  var project = Project()
+  for name in typed { _ = project.add_task(name) }
+  names_of(project).tasks.map(task => task.name)
+}
+
+expect shown([]) == []
+expect shown(["Review", "Plan", "review", ""]) == ["Review", "Plan", "review", "Unnamed task"]
+expect shown(["Review", "Plan", " Review "]) == ["Review (1)", "Plan", "Review (3)"]
+
+test "unnamed tasks count too" {
+  expect shown(["", "Plan", " ", "Unnamed task"])
+    == ["Unnamed task (1)", "Plan", "Unnamed task (3)", "Unnamed task (4)"]
+}
+
+test "names that are drawn alike count as the same" {
+  expect shown(["Site  plan", "Site plan"]) == ["Site  plan (1)", "Site plan (2)"]
+  expect shown(["Caf\u{e9}", "Cafe\u{301}"]) == ["Caf\u{e9} (1)", "Cafe\u{301} (2)"]
+}
+
+test "every task gets its number just when a number would make another task's name" {
+  expect shown(["A", "A (3)", "A", "B"]) == ["A (1)", "A (3) (2)", "A (3)", "B (4)"]
+  expect shown(["A", "A (2)", "A", "B"]) == ["A (1)", "A (2)", "A (3)", "B"]
+  expect shown(["A", "A (1)", "B"]) == ["A", "A (1)", "B"]
+  expect shown(["A", "A", "A (1)", "A (1)", "B"])
+    == ["A (1)", "A (2)", "A (1) (3)", "A (1) (4)", "B (5)"]
+}
+
+test "the number is the task's place in the list, and not its id" {
+  var project = Project()
+  for name in ["Review", "Plan", "Review"] { _ = project.add_task(name) }
+  project.move_task(3, 2)
+  expect [1, 2, 3].map(id => names_of(project).of(id)) == ["Review (1)", "Plan", "Review (2)"]
+}
+
+test "however the names are made up, no two are drawn alike" (picks: List<(u8, u8)>) {
+  typed = picks.map(((stem, end)) => {
+    "{["A", "", "A (1)", "Unnamed task"][stem % 4]}{["", " (1)", " (2)", "  (3)", " "][end % 5]}"
+  })
+
+  drawn = shown(typed.map(name => name[..])).map(name => name.words().list().join(" "))
+  expect Set.of(drawn).size == drawn.size
+}
