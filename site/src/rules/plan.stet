@@ -1,6 +1,7 @@
 // Untangles a project: its tasks in working order, their boxes and stages, and what to assume.
 part proofs/plan
 
+import json
 import ./groups { Group, Standing, are_end_to_end, are_in_stages, cut, is_whole, line_up }
 import ./marks {
   Mark, are_row_by_row, follows, have_one_place_each, is_faithful, is_order_of, marks,
@@ -192,4 +193,15 @@ spec fn is_held_back(needs: Relation, standings: [Standing], task: Size) -> Bool
         and second.stage == standings[task].stage - 1
     }
   }
+}
+
+// A project that's saved and opened again has the same work order and the same assumptions.
+pub proof fn reopens_the_same(project: Project) {
+  claim if json.encode(project) returns text {
+    if json.try_decode<Project>(text) returns read {
+      read is some(opened) and untangle(opened) == untangle(project)
+    }
+  }
+
+  maps_go_by_entries()
 }
