@@ -1,6 +1,6 @@
 // How the client's answers decide the plan.
 import random
-import ./helpers { depends_on, plain_cost, row_ids, tangle }
+import ./helpers { afresh, depends_on, make_edit, plain_cost, row_ids, tangle }
 import ./plan { untangle }
 import ./rework { rework }
 import ./project { Answer, Cell, Strength }
@@ -212,7 +212,7 @@ test "in a large project, agreeing to the suggestions in any order moves no row"
   var suggested = untangle(project).assumptions.map(mark => mark.cell)
   rng.shuffle(edit suggested)
   for cell in suggested {
-    project.set_answer(cell, :agreed)
-    expect row_ids(project) == ids
+    make_edit(edit project, it => it.set_answer(cell, :agreed))
+    expect row_ids(project) == ids and row_ids(afresh(project)) == ids
   }
 }
