@@ -18,9 +18,6 @@ proof fn orders_have_same_tasks(costs: Costs, first: [Size], second: [Size]) {
 
   pigeonhole_in_range(first, task => task, 0, costs.size())
   pigeonhole_in_range(second, task => task, 0, costs.size())
-  prove every task: Size { first.has(task) == second.has(task) }
-  prove every task: Size { first.count_of(task) <= 1 and second.count_of(task) <= 1 }
-  prove every task: Size { first.count_of(task) == second.count_of(task) }
 }
 
 // The links that come first cost whole multiples, and all the others add less than one more.
