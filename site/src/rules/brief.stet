@@ -29,8 +29,7 @@ spec fn says(names: Names, it: Item, cell: Cell, link: Link) -> Bool {
 spec fn lists(names: Names, plan: Plan, text: Str, group: Group) -> Bool {
   group.start <= group.end <= plan.order.size
     and (every task in plan.order[group.start..group.end] { task < names.tasks.size })
-    and text
-      == plan.order[group.start..group.end].map(task => names.tasks[task].name).join(" → ")
+    and text == plan.order[group.start..group.end].map(task => names.tasks[task].name).join(" → ")
 }
 
 pub fn brief(project: Project, plan: Plan) -> Brief {
@@ -46,7 +45,9 @@ pub fn brief(project: Project, plan: Plan) -> Brief {
   claim every i, stage in stages_of(plan) {
     result.stages[i].number == i + 1
       and result.stages[i].lines.size == stage.groups.size
-      and every j, group in stage.groups { lists(names_of(project), plan, result.stages[i].lines[j], group) }
+      and every j, group in stage.groups {
+        lists(names_of(project), plan, result.stages[i].lines[j], group)
+      }
   }
 
   names = names_of(project)
@@ -95,7 +96,10 @@ fn summary(project: Project, plan: Plan) -> Text {
   loops = loops_of(plan).size.with_noun("loop", "loops")
   assumptions = plan.assumptions.size.with_noun("assumption", "assumptions")
   unresolved = plan.assumptions.count(mark => mark.link.answer == :refused)
-  if unresolved == 0 { return "{tasks} in {stages}, with {loops} broken by {assumptions}." }
+  if unresolved == 0 {
+    return "{tasks} in {stages}, with {loops} broken by {assumptions}."
+  }
+
   "{tasks} in {stages}, with {loops} and {assumptions}. Ruled out and unresolved: {unresolved.with_commas()}."
 }
 
