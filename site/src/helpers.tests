@@ -130,3 +130,10 @@ fn place_of(tab: BrowserTab, name: Str) -> Int {
   style = tab.attribute("Rename {name}", "style") else panic("the row has no place")
   style.replace("--place:", "").replace(";", "").trim().to_int() else panic("can't read {style}")
 }
+
+// Enters the days of the task that has this number, on the Tasks tab.
+pub fn give_days(tab: BrowserTab, number: Int, days: Str) {
+  tab.click("Tasks")
+  tab.type("Days of task {number}", days)
+  tab.press("enter")
+}

@@ -50,7 +50,7 @@ pub fn names_of(project: Project) -> Names {
 
   Names {
     tasks: List.filled_by(labels.size, index => Task {
-      id: project.tasks[index].id,
+      ..project.tasks[index],
       name: if is_shared[index] or would_clash { numbered[index] } else { labels[index] },
     }),
   }

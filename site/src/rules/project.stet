@@ -23,7 +23,12 @@ pub fn Link.has_notes(self) -> Bool { @answer != :open or not unicode.trim(@word
 // the same whatever order the tasks are in.
 pub data Cell { task: Int, source: Int }
 
-pub data Task { key id: Int, name: Text }
+pub const max_days = 999
+
+// How many working days a task takes.
+pub type Days = Int where 1 <= it <= max_days
+
+pub data Task { key id: Int, name: Text, days: Days? = none }
 
 pub fn Task.label(self) -> Text { trimmed_or(@name, "Unnamed task") }
 
@@ -132,11 +137,19 @@ pub fn Project.add_task(edit self, name: Str) -> Bool {
 }
 
 pub fn Project.rename_task(edit self, id: Int, name: Str) {
-  claim @tasks == (old @tasks).map(task => if task.id == id { Task { id, name } } else { task })
+  claim @tasks == (old @tasks).map(task => if task.id == id { Task { ..task, name } } else { task })
   claim @links == old @links
 
   index = @index_of(id) else return
   @tasks[index].name = name
+}
+
+pub fn Project.set_days(edit self, id: Int, days: Days?) {
+  claim @tasks == (old @tasks).map(task => if task.id == id { Task { ..task, days } } else { task })
+  claim @links == old @links
+
+  index = @index_of(id) else return
+  @tasks[index].days = days
 }
 
 // Moves a task to just before another in the list, or to the end if there's no other.

@@ -61,6 +61,7 @@ type Id = Int where 0 <= it <= 4
 type Edit =
   | add(Text)
   | rename(Id, Text)
+  | estimate(Id, Days?)
   | move(Id, Id?)
   | remove(Id)
   | paint(Id, Id, Strength?)
@@ -73,6 +74,7 @@ test "whatever is done to a project, it reads back from its file as it was" (edi
     match change {
       :add(name) => _ = project.add_task(name)
       :rename(id, name) => project.rename_task(id, name)
+      :estimate(id, days) => project.set_days(id, days)
       :move(id, before) => project.move_task(id, before.map(it => Int(it)))
       :remove(id) => project.remove_task(id)
       :paint(task, source, strength) => project.paint(Cell { task, source }, strength)
@@ -89,4 +91,20 @@ test "a file is read with 80 tasks, and refused with 81" {
   tasks = List.filled_by(size, id => "\{\"id\":{id},\"name\":\"\"}").join(",")
   saved = json.encode(Project()).replace(`"tasks":[]`, "\"tasks\":[{tasks}]")
   expect json.try_decode<Project>(saved)?.size() == if size == 80 { some(80) } else { none }
+}
+
+test "a task's days stay with it when it's renamed or moved, and go when it does" {
+  var project = three_tasks()
+  project.set_days(2, 7)
+  project.rename_task(2, "Frame")
+  project.move_task(2, 1)
+  expect project.tasks[0] == Task { id: 2, name: "Frame", days: 7 }
+  project.remove_task(2)
+  expect project.add_task("Walls") and project.tasks.all(task => task.days is none)
+}
+
+test "a file is read only if its days are whole numbers from 1 to 999" {
+  days = each("1", "999", "0", "1000", "-3", "2.5", `"3"`)
+  saved = json.encode(three_tasks()).replace(`"id":2`, "\"id\":2,\"days\":{days}")
+  expect (json.try_decode<Project>(saved) is not none) == (days is "1" | "999")
 }

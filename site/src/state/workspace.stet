@@ -5,7 +5,7 @@ import ../rules/examples { Example }
 import ../rules/marks { marks }
 import ../rules/names { names_of }
 import ../rules/plan { untangle }
-import ../rules/project { Answer, Cell, Project }
+import ../rules/project { Answer, Cell, Days, Project }
 import ../rules/sequence { indexes }
 import ../rules/spots { Spot }
 
@@ -36,14 +36,22 @@ pub live shown_marks = if @is_untangled { @plan.marks } else { @listed_marks }
 
 pub fn show_untangled(is_wanted: Bool) { @untangling.set(is_wanted) }
 
-// Makes a change as one step to undo. Typing that goes on in the same `field` joins the last step.
+// Makes an edit whose plan starts from the order that the project has now.
 pub fn change(make_change: pure fn(edit Project), field: Field? = none) {
   (shown, order) = (@project, @plan.order)
+
+  // Another tab may have saved since this one worked out its plan.
+  save(it => it.change(if it == shown { order } else { untangle(it).order }, make_change), field)
+}
+
+// This leaves the last order as it is, since a search from a newer one might move rows.
+pub fn set_days(id: Int, days: Days?) { save(it => it.set_days(id, days), none) }
+
+// Makes a change as one step to undo. Typing that goes on in the same `field` joins the last step.
+fn save(make_change: pure fn(edit Project), field: Field?) {
   before = @saved.change(it => {
     original = copy it
-
-    // Another tab may have saved since this one worked out its plan.
-    it.change(if it == shown { order } else { untangle(it).order }, make_change)
+    make_change(edit it)
     original
   })
 

@@ -14,7 +14,8 @@ textarea { min-height: 0; max-height: 12lh; resize: none }
   display: flex;
   align-items: center;
   flex: 1;
-  gap: 0.4rem;
+  flex-wrap: wrap;
+  gap: 0 0.4rem;
   min-width: 0;
 }
 
@@ -26,6 +27,9 @@ textarea { min-height: 0; max-height: 12lh; resize: none }
 }
 
 .task input { flex: 1; min-width: 0 }
+.task input.days { flex: none; width: 3.9rem; text-align: end }
+.task p { width: 100%; padding-block: 0.25rem; color: var(--backward-text); font-size: 0.86rem }
+.days-heading { margin: 0 2.9rem -0.8rem 0; font-size: 0.86rem; text-align: end }
 
 .task-list { gap: 0.25rem }
 .task-list > :global(li) { padding-block: 0 }

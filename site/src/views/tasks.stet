@@ -3,13 +3,17 @@ import icons { Icon }
 import unicode
 import extra/sortable { Sortable }
 import widgets/toasts
-import ../rules/project { Task, max_tasks }
+import ../rules/project { Days, Task, max_days, max_tasks }
 import ../state/panel_tabs
 import ../state/workspace
 
 pub view Tasks() {
+  // The id of the task whose days were typed last, if they weren't valid.
+  var refused: Int? = none
+
   <NewTasks/>
   if workspace.project.size() == 0 { return }
+  <p class="days-heading muted" aria-hidden="true">"Working days"</p>
   <Sortable
     class="task-list"
     label="Task list"
@@ -19,7 +23,7 @@ pub view Tasks() {
     by_handle_only={true}
     on.move={workspace.change(it => it.move_task(value.id, value.before))}
   >
-    view row(task) { <TaskRow task={task}/> }
+    view row(task) { <TaskRow task={task} refused={edit @refused}/> }
   </Sortable>
   <p class="muted">"This is the “As listed” order. Moving a task changes none of its links."</p>
 }
@@ -58,7 +62,7 @@ view NewTasks() {
   </form>
 }
 
-view TaskRow(task: Task) {
+view TaskRow(task: Task, edit refused: Int?) {
   number = (workspace.project.index_of(task.id) else return) + 1
 
   <div class="task">
@@ -71,11 +75,47 @@ view TaskRow(task: Task) {
       value={task.name}
       on.input={workspace.change(it => it.rename_task(task.id, value), field: :name(task.id))}
     />
+    <DaysField task={task} number={number} refused={edit @refused}/>
     <button class="ghost icon small" aria-label="Remove {task.label()}" on.click={remove(task)}>
       <Icon name={icons.trash}/>
     </button>
+    if @refused == task.id {
+      <p role="alert">"Days must be a whole number from 1 to {max_days}."</p>
+    }
   </div>
 }
+
+// Days are stored at Enter or on leaving, since “1000” would otherwise leave 100 behind.
+view DaysField(task: Task, number: Int, edit refused: Int?) {
+  var typed: Text? = none
+
+  fn store() {
+    text = @typed.take() else return
+    if is_valid(text) { workspace.set_days(task.id, parse_days(text)) }
+  }
+
+  <input
+    class="days"
+    inputmode="numeric"
+    autocomplete="off"
+    aria-label="Days of task {number}"
+    aria-invalid={@typed is some(text) and not is_valid(text)}
+    placeholder="Days"
+    value={@typed else task.days.map(days => "{days}") else ""}
+    on.input={
+      @typed = value
+      @refused = if is_valid(value) { none } else { task.id }
+    }
+    on.change={store()}
+    on.blur={store()}
+  />
+}
+
+fn is_valid(days: Str) -> Bool {
+  unicode.trim(days).is_empty() or parse_days(days) is not none
+}
+
+fn parse_days(text: Str) -> Days? { Days.of(try unicode.trim(text).bytes.parse_digits(10)) }
 
 fn remove(take task: Task) {
   workspace.change(it => it.remove_task(task.id))

@@ -1,5 +1,6 @@
 import test_tabs { css }
-import ../helpers { drawn_links, open_sketch, rows }
+import ../helpers { drawn_links, give_days, open_project, open_sketch, rows, saved_project }
+import ../rules/helpers as projects
 
 with test_tabs
 
@@ -70,4 +71,56 @@ test "the project's title is saved" {
   tab.type("Project title", "Shed")
   tab.reload()
   expect tab.value("Project title") == "Shed"
+}
+
+test "days are stored at Enter or on leaving, and can be undone and blanked" {
+  tab = open_sketch(["..", ".."])
+  give_days(tab, 1, " 007 ")
+  tab.type("Days of task 2", "999")
+  tab.click("Assumptions")
+  tab.reload()
+  tab.click("Tasks")
+  expect tab.value("Days of task 1") == "7" and tab.value("Days of task 2") == "999"
+  give_days(tab, 2, "14")
+  give_days(tab, 1, " ")
+  expect saved_project(tab).tasks.map(task => task.days) == [none, some(14)]
+  tab.click("Undo")
+  tab.click("Undo")
+  expect tab.value("Days of task 1") == "7" and tab.value("Days of task 2") == "999"
+}
+
+test "other days get a message and change nothing, even if they began as a good number" {
+  message = "Days must be a whole number from 1 to 999."
+  wrong = each("0", "1000", "2.5", "-3", "+3", "1e2", "3 days", "99999999999999999999")
+  tab = open_sketch(["."])
+  give_days(tab, 1, "3")
+  tab.reload()
+  tab.click("Tasks")
+  for length in 0..=wrong.size { tab.type("Days of task 1", wrong[..length]) }
+  expect tab.is_visible(message)
+  tab.press(each("enter", "tab"))
+  expect tab.is_visible(message) and tab.value("Days of task 1") == "3"
+  expect saved_project(tab).tasks[0].days == 3 and tab.is_disabled("Undo")
+  give_days(tab, 1, "4")
+  expect not tab.is_visible(message)
+}
+
+test "days that were typed over and put back still follow Undo" {
+  tab = open_sketch(["."])
+  give_days(tab, 1, "3")
+  for text in ["30", "3"] { tab.type("Days of task 1", text) }
+  tab.click("Undo")
+  expect tab.value("Days of task 1") == ""
+}
+
+test "entering days changes nothing else in the project, not even its last order" {
+  var project = projects.many_loops(1)
+  if each(false, true) {
+    projects.make_edit(edit project, it => it.paint(it.cell(0, 9), :strong))
+  }
+
+  tab = open_project(project)
+  give_days(tab, 3, "12")
+  project.set_days(project.tasks[2].id, 12)
+  expect saved_project(tab) == project
 }
