@@ -1,7 +1,7 @@
 import json { Json }
 import random
 import ./plan { untangle }
-import ./project { Answer, Cell, Link, Project, Strength, Task }
+import ./project { Answer, Cell, Days, Link, Project, Strength, Task }
 
 // Builds a project from a picture of its grid, with `w`, `m` or `s` where a row needs a column.
 // The tasks are called A, B, C and so on.
@@ -57,6 +57,31 @@ pub fn many_loops(seed: u16) -> Project {
   for id in 1..=17 { project.move_task(id, 1 + rng.below(17)) }
   project.remove_task(1 + rng.below(17))
   project
+}
+
+// The project of the schedule's examples, with no days.
+pub fn house() -> Project {
+  var project = sketch([".ww..", "s....", "s....", "..s..", "....."])
+  for index, name in ["Layout", "Structure", "Services", "Permit", "Survey"] {
+    project.rename_task(index + 1, name)
+  }
+
+  project
+}
+
+pub fn timed_house() -> Project { with_days(house(), [3, 5, 2, 4, 2]) }
+
+// Gives the tasks these days, in the order listed. A 0 leaves a blank.
+pub fn with_days(take project: Project, days: [Int]) -> Project {
+  for index, count in days { project.set_days(project.tasks[index].id, Days.of(count)) }
+  project
+}
+
+// A drawn project whose days are few, so that there are many ties. Some of them are blank.
+pub fn timed_tangle(seed: u16) -> Project {
+  var rng = random.new(seed)
+  project = if seed % 2 == 0 { many_loops(seed) } else { tangle(3 + seed % 9, 22, seed) }
+  with_days(project, [2] + List.filled_by(project.size() - 1, _ => rng.below(6)))
 }
 
 // A plain search by ids, which shares nothing with the closure.
