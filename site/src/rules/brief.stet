@@ -7,15 +7,32 @@ import ./outline { loops_of, stages_of }
 import ./plan { Plan, untangle }
 import ./project { Answer, Cell, Link, Project }
 import ./rework { rework }
+import ./schedule { Bar, Schedule, schedule_of }
 
 pub data Item { link: Text, wording: Text, risk: Text, status: Text }
 
 // `lines` has one for each loop, and for each task that's in none.
 pub data StageLines { key number: Int, lines: List<Text> }
 
-pub data Brief { title: Text, summary: Text, items: List<Item>, stages: List<StageLines> }
+// `note` introduces the stages. `schedule` has a line for each task, or none if no task has days.
+pub data Brief {
+  title: Text,
+  summary: Text,
+  items: List<Item>,
+  note: Text,
+  stages: List<StageLines>,
+  schedule: List<Text>,
+}
 
-pub const work_order_note = "What's in one stage can go on side by side. Work through a loop in order, and check each assumption as soon as the task that it's about is done."
+pub fn work_order_note(has_schedule: Bool) -> Text {
+  start = if has_schedule {
+    "Start each task as the schedule says"
+  } else {
+    "What's in one stage can go on side by side. Work through a loop in order"
+  }
+
+  "{start}, and check each assumption as soon as the task that it's about is done."
+}
 
 // Whether the item names the link's two tasks the right way round, and has its answer and wording.
 spec fn says(names: Names, it: Item, cell: Cell, link: Link) -> Bool {
@@ -50,7 +67,15 @@ pub fn brief(project: Project, plan: Plan) -> Brief {
       }
   }
 
+  // They see a line for each bar of the schedule, if there is one.
+  claim result.schedule == match schedule_of(project, plan) {
+    some(it) => it.by_first_day().map(bar => bar_line(names_of(project), plan, it, bar))
+    none => []
+  }
+
   names = names_of(project)
+  schedule = schedule_of(project, plan)
+  finish = if schedule is some(it) { " It finishes on {it.day(it.finish)}." } else { "" }
   stages = stages_of(plan).map(stage => StageLines {
     number: stage.number,
     lines: stage.groups.map(group => line(names, plan, group)),
@@ -58,9 +83,11 @@ pub fn brief(project: Project, plan: Plan) -> Brief {
 
   Brief {
     title: project.label(),
-    summary: summary(project, plan),
+    summary: summary(project, plan) + finish,
     items: plan.assumptions.map(mark => item(names, plan, mark)),
+    note: work_order_note(schedule is not none),
     stages,
+    schedule: schedule.map(it => it.by_first_day().map(bar => bar_line(names, plan, it, bar))) else [],
   }
 }
 
@@ -107,6 +134,10 @@ fn line(names: Names, plan: Plan, group: Group) -> Text {
   plan.order[group.start..group.end].map(task => names.tasks[task].name).join(" → ")
 }
 
+fn bar_line(names: Names, plan: Plan, schedule: Schedule, bar: Bar) -> Text {
+  "{names.tasks[plan.order[bar.place]].name}: {schedule.span(bar)}, {bar.remark()}"
+}
+
 fn item(names: Names, plan: Plan, mark: Mark) -> Item {
   wording = unicode.trim(mark.link.wording)
   Item {
@@ -135,7 +166,7 @@ pub fn Brief.plain_text(self) -> Text {
     result.contains(". {it.link} [{it.status}]\n   {it.wording}\n   {it.risk}\n")
   }
 
-  claim result.bytes.ends_with(@stages.flat_map(stage => stage_text(stage)))
+  claim result.bytes.ends_with(@stages.flat_map(stage => stage_text(stage)) + schedule_text(@schedule))
 
   var out = "{@title}\n{@summary}\n"
   if not @items.is_empty() { out.add("\nASSUMPTIONS\n") }
@@ -143,7 +174,7 @@ pub fn Brief.plain_text(self) -> Text {
     out.add("\n{index + 1}. {it.link} [{it.status}]\n   {it.wording}\n   {it.risk}\n")
   }
 
-  out.add("\nWORK ORDER\n{work_order_note}\n")
+  out.add("\nWORK ORDER\n{@note}\n")
   spec head = out.bytes
   for at, stage in @stages {
     invariant out.bytes == head + @stages[..at].flat_map(done => stage_text(done))
@@ -152,7 +183,13 @@ pub fn Brief.plain_text(self) -> Text {
     for text in stage.lines { out.add("- {text}\n") }
   }
 
+  if not @schedule.is_empty() { out.add("\nSCHEDULE\n") }
+  for text in @schedule { out.add("- {text}\n") }
   out
+}
+
+spec fn schedule_text(lines: [Text]) -> [u8] {
+  if lines.is_empty() { [] } else { "\nSCHEDULE\n".bytes + lines.flat_map(text => "- {text}\n".bytes) }
 }
 
 spec fn stage_text(stage: StageLines) -> [u8] {

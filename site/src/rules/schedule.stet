@@ -9,6 +9,14 @@ pub data Bar { key place: Size, first: Int, last: Int, spare: Int, has_estimate:
 
 pub fn Bar.is_critical(self) -> Bool { @spare == 0 }
 
+// Such as "critical", or "1 day spare (no estimate)".
+pub fn Bar.remark(self) -> Text {
+  spare = if @is_critical() { "critical" } else { "{count_days(@spare)} spare" }
+  if @has_estimate { spare } else { "{spare} (no estimate)" }
+}
+
+pub fn count_days(count: Int) -> Text { count.with_noun("day", "days") }
+
 // `bars` has one for each task, in working order.
 pub type Schedule { pub readonly bars: List<Bar>, pub readonly finish: Int }
   // The project finishes when its last task does.
@@ -114,6 +122,11 @@ pub fn Schedule.by_first_day(self) -> List<Bar> {
 
   @bars.sorted_by(bar => (bar.first, bar.place))
 }
+
+// What people call a working day.
+pub fn Schedule.day(self, day: Int) -> Text { "day {day.with_commas()}" }
+
+pub fn Schedule.span(self, bar: Bar) -> Text { "{@day(bar.first)} to {@day(bar.last)}" }
 
 // Which task waits for which. None waits for a later one.
 fn waits_of(plan: Plan) -> Relation {

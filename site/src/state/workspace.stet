@@ -6,6 +6,7 @@ import ../rules/marks { marks }
 import ../rules/names { names_of }
 import ../rules/plan { untangle }
 import ../rules/project { Answer, Cell, Days, Project }
+import ../rules/schedule { schedule_of }
 import ../rules/sequence { indexes }
 import ../rules/spots { Spot }
 
@@ -21,6 +22,7 @@ var last_field: Field? = none
 
 pub live project = @saved.value
 pub live plan = untangle(@project)
+pub live schedule = schedule_of(@project, @plan)
 pub live names = names_of(@project)
 pub live is_unreadable = @saved.is_unreadable
 pub live can_undo = @history.can_undo()

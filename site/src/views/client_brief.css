@@ -12,8 +12,9 @@ h3 {
   font-size: 1.25rem;
 }
 
-ol { margin: 0; padding-left: 1.5rem }
+ol, ul { margin: 0; padding-left: 1.5rem }
 li { margin-bottom: 0.9rem; break-inside: avoid }
+.schedule-lines li { margin-bottom: 0.25rem }
 .heading { display: flex; align-items: baseline; justify-content: space-between; gap: 1rem }
 .badge { flex: none }
 .wording { font-family: var(--font-heading); font-size: 1.15rem; white-space: pre-line }

@@ -2,7 +2,7 @@
 import icons { Icon }
 import widgets/dialog
 import widgets/toasts
-import ../rules/brief { Item, brief, work_order_note }
+import ../rules/brief { Item, brief }
 import ../state/workspace
 
 pub view ClientBrief(on.close) {
@@ -36,7 +36,7 @@ pub view ClientBrief(on.close) {
         </ol>
       }
       <h3>"Work order"</h3>
-      <p class="muted">{work_order_note}</p>
+      <p class="muted">{@document.note}</p>
       <dl>
         for stage in @document.stages {
           <dt>"Stage {stage.number}"</dt>
@@ -45,6 +45,12 @@ pub view ClientBrief(on.close) {
           </dd>
         }
       </dl>
+      if not @document.schedule.is_empty() {
+        <h3>"Schedule"</h3>
+        <ul class="schedule-lines">
+          for i, line in @document.schedule key i { <li>{line}</li> }
+        </ul>
+      }
     </article>
   </dialog.Dialog>
 }

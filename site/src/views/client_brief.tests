@@ -101,7 +101,7 @@ test "the brief is copied as plain text" {
        If it's wrong, revisit B, A.
 
     WORK ORDER
-    {work_order_note}
+    What's in one stage can go on side by side. Work through a loop in order, and check each assumption as soon as the task that it's about is done.
 
     Stage 1
     - B → A

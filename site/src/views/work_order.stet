@@ -10,7 +10,7 @@ pub view WorkOrder() {
     <p class="empty">"Add some tasks, and their order will appear here."</p>
     return
   }
-  <p class="muted">{work_order_note}</p>
+  <p class="muted">{work_order_note(workspace.schedule is not none)}</p>
   <ol class="work-order">
     for stage in stages_of(workspace.plan) {
       <li class="work-stage">

@@ -1,0 +1,126 @@
+// What days do to the cards, the work order and the brief.
+import test_tabs { BrowserTab, css, open_tab }
+import ./helpers { choose, give_days, open_project }
+import ./rules/helpers as projects
+
+with test_tabs
+
+// Layout, Structure, Services, Permit and Survey, from an older file.
+fn open_house() -> BrowserTab {
+  tab = open_tab("/")
+  file = `{"title":"House","tasks":[{"id":1,"name":"Layout"},{"id":2,"name":"Structure"},`
+    + `{"id":3,"name":"Services"},{"id":4,"name":"Permit"},{"id":5,"name":"Survey"}],"links":[`
+    + `[{"task":1,"source":2},{"strength":"weak"}],[{"task":1,"source":3},{"strength":"weak"}],`
+    + `[{"task":2,"source":1},{"strength":"strong"}],[{"task":3,"source":1},{"strength":"strong"}],`
+    + `[{"task":4,"source":3},{"strength":"strong"}]]}`
+  choose(tab, "house.json", file.bytes)
+  tab
+}
+
+fn enter_days(tab: BrowserTab) {
+  for index, days in ["3", "5", "2", "4", "2"] { give_days(tab, index + 1, days) }
+}
+
+data ShownBrief { summary: Text, risks: List<Text>, schedule: List<Text>, whole: Text }
+
+fn read_brief(tab: BrowserTab) -> ShownBrief {
+  tab.click("Brief for the client")
+  shown = ShownBrief {
+    summary: tab.texts(css(".summary"))[0],
+    risks: tab.texts(css(".brief ol .muted")),
+    schedule: tab.texts(css(".schedule-lines li")),
+    whole: tab.texts(css(".brief article"))[0],
+  }
+
+  tab.click("Close")
+  shown
+}
+
+test "once the days are entered, the brief gives the finish and each task's days" {
+  tab = open_house()
+  before = read_brief(tab)
+  expect before.summary == "5 tasks in 2 stages, with 1 loop broken by 2 assumptions."
+  expect before.risks[0] == "If it's wrong, revisit Layout, Structure."
+  expect not before.whole.contains("Schedule")
+
+  enter_days(tab)
+  after = read_brief(tab)
+  expect after.summary
+    == "5 tasks in 2 stages, with 1 loop broken by 2 assumptions. It finishes on day 12."
+  expect after.schedule == [
+    "Layout: day 1 to day 3, critical",
+    "Survey: day 1 to day 2, 10 days spare",
+    "Structure: day 4 to day 8, critical",
+    "Services: day 4 to day 5, 3 days spare",
+    "Permit: day 9 to day 12, critical",
+  ]
+}
+
+test "a long task that nothing needs gives all the others spare days" {
+  tab = open_house()
+  enter_days(tab)
+  give_days(tab, 5, "18")
+  shown = read_brief(tab)
+  expect shown.summary.ends_with(" It finishes on day 18.")
+  expect shown.schedule == [
+    "Layout: day 1 to day 3, 6 days spare",
+    "Survey: day 1 to day 18, critical",
+    "Structure: day 4 to day 8, 6 days spare",
+    "Services: day 4 to day 5, 9 days spare",
+    "Permit: day 9 to day 12, 6 days spare",
+  ]
+}
+
+test "a blank counts as one day, and with every task blank the brief is as it was" {
+  tab = open_house()
+  before = read_brief(tab)
+  enter_days(tab)
+  give_days(tab, 2, "")
+  shown = read_brief(tab)
+  expect shown.schedule[2] == "Structure: day 4 to day 4, 1 day spare (no estimate)"
+  expect shown.summary.ends_with(" It finishes on day 9.")
+  for wrong in ["0", "1000", "2.5", "-3"] {
+    give_days(tab, 1, wrong)
+    expect tab.is_visible("Days must be a whole number from 1 to 999.")
+    expect tab.value("Days of task 1") == "3" and read_brief(tab) == shown
+  }
+
+  for number in 1..=5 { give_days(tab, number, "") }
+  expect read_brief(tab) == before
+}
+
+test "with a schedule, the work order's note says to follow it" {
+  note = "Start each task as the schedule says, and check each assumption as soon as the task that it's about is done."
+  tab = open_project(projects.timed_house())
+  tab.click("Work order")
+  expect tab.is_visible(note) and read_brief(tab).whole.contains(note)
+}
+
+test "the copied brief ends with the schedule, where tasks that share a name have their numbers" {
+  var project = projects.with_days(projects.sketch(["..", "s."]), [999, 2])
+  project.rename_task(2, "A")
+  _ = project.add_task("C")
+  tab = open_project(project)
+  tab.click("Brief for the client")
+  tab.click("Copy as text")
+  expect tab.copied() == """
+    Sketch
+    3 tasks in 2 stages, with no loops and nothing to assume. It finishes on day 1,001.
+
+    WORK ORDER
+    Start each task as the schedule says, and check each assumption as soon as the task that it's about is done.
+
+    Stage 1
+    - A (1)
+    - C
+
+    Stage 2
+    - A (2)
+
+    SCHEDULE
+    - A (1): day 1 to day 999, critical
+    - C: day 1 to day 1, 1,000 days spare (no estimate)
+    - A (2): day 1,000 to day 1,001, critical
+
+    """
+}
