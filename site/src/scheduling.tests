@@ -1,6 +1,6 @@
 // What days do to the cards, the work order and the brief.
 import test_tabs { BrowserTab, css, open_tab }
-import ./helpers { choose, give_days, open_project }
+import ./helpers { choose, click_link, give_days, open_project }
 import ./rules/helpers as projects
 
 with test_tabs
@@ -56,6 +56,43 @@ test "once the days are entered, the brief gives the finish and each task's days
   ]
 }
 
+// What the cards say of each assumption, which the brief has to say too.
+fn risks(tab: BrowserTab) -> List<Text> {
+  tab.click("Assumptions")
+  on_cards = tab.texts(css(".risk"))
+  expect read_brief(tab).risks == on_cards
+  on_cards
+}
+
+test "each assumption says when it's needed and checked, and what it risks" {
+  tab = open_house()
+  enter_days(tab)
+  expect risks(tab) == [
+    "Needed on day 1, and checked after day 8. If it's wrong, revisit Layout, Structure, Services. That's up to 10 days of work, and 8 days of delay.",
+    "Needed on day 1, and checked after day 5. If it's wrong, revisit Layout, Structure, Services. That's up to 7 days of work, and 5 days of delay.",
+  ]
+}
+
+test "a task is at risk only if it has started by the check" {
+  tab = open_house()
+  enter_days(tab)
+  tab.click("Strong")
+  click_link(tab, "Structure", "Survey")
+  give_days(tab, 5, "4")
+  lines = read_brief(tab).schedule
+  expect lines.any(line => line.starts_with("Layout: day 1 to"))
+  expect lines.any(line => line.starts_with("Structure: day 5 to day 9,"))
+  expect risks(tab)[1].ends_with(
+    "revisit Layout, Structure, Services. That's up to 6 days of work, and 4 days of delay."
+  )
+
+  give_days(tab, 5, "5")
+  expect risks(tab)[1]
+    .ends_with("revisit Layout, Services. That's up to 5 days of work, and 3 days of delay.")
+
+  expect read_brief(tab).summary.ends_with(" It finishes on day 14.")
+}
+
 test "a long task that nothing needs gives all the others spare days" {
   tab = open_house()
   enter_days(tab)
@@ -69,6 +106,11 @@ test "a long task that nothing needs gives all the others spare days" {
     "Services: day 4 to day 5, 9 days spare",
     "Permit: day 9 to day 12, 6 days spare",
   ]
+
+  expect risks(tab)[0].ends_with(", and 2 days of delay.")
+  expect risks(tab)[1].ends_with(", and 0 days of delay.")
+  give_days(tab, 5, "16")
+  expect risks(tab)[1].ends_with(", and 1 day of delay.")
 }
 
 test "a blank counts as one day, and with every task blank the brief is as it was" {

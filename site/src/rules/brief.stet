@@ -1,5 +1,6 @@
 // The document to take to the client: what to confirm, and the order of work that follows from it.
 import unicode
+import ./exposure { exposure }
 import ./groups { Group }
 import ./marks { Mark }
 import ./names { Names, names_of }
@@ -7,7 +8,7 @@ import ./outline { loops_of, stages_of }
 import ./plan { Plan, untangle }
 import ./project { Answer, Cell, Link, Project }
 import ./rework { rework }
-import ./schedule { Bar, Schedule, schedule_of }
+import ./schedule { Bar, Schedule, count_days, schedule_of }
 
 pub data Item { link: Text, wording: Text, risk: Text, status: Text }
 
@@ -54,7 +55,7 @@ pub fn brief(project: Project, plan: Plan) -> Brief {
   claim result.items.size == plan.assumptions.size
   claim every i, mark in plan.assumptions {
     says(names_of(project), result.items[i], mark.cell, mark.link)
-      and result.items[i].risk == risk(names_of(project), plan, mark)
+      and result.items[i].risk == risk(names_of(project), plan, schedule_of(project, plan), mark)
   }
 
   // They see every stage under its own number, with a line for each of its loops and other tasks.
@@ -84,7 +85,7 @@ pub fn brief(project: Project, plan: Plan) -> Brief {
   Brief {
     title: project.label(),
     summary: summary(project, plan) + finish,
-    items: plan.assumptions.map(mark => item(names, plan, mark)),
+    items: plan.assumptions.map(mark => item(names, plan, schedule, mark)),
     note: work_order_note(schedule is not none),
     stages,
     schedule: schedule.map(it => it.by_first_day().map(bar => bar_line(names, plan, it, bar))) else [],
@@ -135,23 +136,30 @@ fn line(names: Names, plan: Plan, group: Group) -> Text {
 }
 
 fn bar_line(names: Names, plan: Plan, schedule: Schedule, bar: Bar) -> Text {
-  "{names.tasks[plan.order[bar.place]].name}: {schedule.span(bar)}, {bar.remark()}"
+  "{name_at(names, plan, bar.place)}: {schedule.span(bar)}, {bar.remark()}"
 }
 
-fn item(names: Names, plan: Plan, mark: Mark) -> Item {
+fn item(names: Names, plan: Plan, schedule: Schedule?, mark: Mark) -> Item {
   wording = unicode.trim(mark.link.wording)
   Item {
     link: "{names.of(mark.cell.task)} starts without {names.of(mark.cell.source)}",
     wording: if wording.is_empty() { "The assumption is still to be written." } else { wording },
-    risk: risk(names, plan, mark),
+    risk: risk(names, plan, schedule, mark),
     status: status(mark.link.answer),
   }
 }
 
-pub fn risk(names: Names, plan: Plan, mark: Mark) -> Text {
-  at_risk = rework(plan, mark).at_risk.map(id => names.of(id))
-  "If it's wrong, revisit {at_risk.join(", ")}."
+pub fn risk(names: Names, plan: Plan, schedule: Schedule?, mark: Mark) -> Text {
+  timed = schedule else return revisit(rework(plan, mark).at_risk.map(id => names.of(id)))
+  found = exposure(plan, timed, mark)
+  dates = "Needed on {timed.day(found.needed)}, and checked after {timed.day(found.checked)}."
+  cost = "That's up to {count_days(found.work)} of work, and {count_days(found.delay)} of delay."
+  "{dates} {revisit(found.at_risk.map(bar => name_at(names, plan, bar.place)))} {cost}"
 }
+
+fn revisit(tasks: [Text]) -> Text { "If it's wrong, revisit {tasks.join(", ")}." }
+
+fn name_at(names: Names, plan: Plan, place: Size) -> Text { names.tasks[plan.order[place]].name }
 
 table status(answer: Answer) -> Str {
   :open    => "To confirm"

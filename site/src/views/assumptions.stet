@@ -72,7 +72,7 @@ view Card(mark: Mark) {
       value={mark.link.wording}
       on.input={workspace.set_wording(mark.cell, value)}
     ></textarea>
-    <p class="risk">{risk(workspace.names, workspace.plan, mark)}</p>
+    <p class="risk">{risk(workspace.names, workspace.plan, workspace.schedule, mark)}</p>
     <Answers cell={mark.cell} answer={mark.link.answer}/>
   </li>
 }
