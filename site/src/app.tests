@@ -15,7 +15,7 @@ test "nothing spills out of a phone, a tablet or a small laptop" {
   tab = open_tab("/")
   for width in [360, 768, 1024] {
     tab.resize(width, 740)
-    for name in ["Work order", "Tasks", "Assumptions"] {
+    for name in ["Work order", "Schedule", "Tasks", "Assumptions"] {
       tab.click(name)
       expect not tab.overflows_horizontally(css("html, .panel-body, .toolbar"))
     }

@@ -71,6 +71,13 @@ pub fn house() -> Project {
 
 pub fn timed_house() -> Project { with_days(house(), [3, 5, 2, 4, 2]) }
 
+// 80 tasks of 999 days, each needing the one before.
+pub fn longest() -> Project {
+  var project = with_days(tangle(80, 0, 0), List.filled(80, 999))
+  for task in 1..80 { project.paint(project.cell(task, task - 1), :strong) }
+  project
+}
+
 // Gives the tasks these days, in the order listed. A 0 leaves a blank.
 pub fn with_days(take project: Project, days: [Int]) -> Project {
   for index, count in days { project.set_days(project.tasks[index].id, Days.of(count)) }

@@ -1,4 +1,4 @@
-import ./helpers { house, sketch, tangle, timed_house, timed_tangle, with_days }
+import ./helpers { house, longest, sketch, timed_house, timed_tangle, with_days }
 import ./plan { untangle }
 import ./schedule_model { model_of }
 
@@ -34,9 +34,7 @@ test "an assumption isn't waited for, whatever its answer" {
 }
 
 test "the longest project ends on day 79,920, and all of it is critical" {
-  var project = with_days(tangle(80, 0, 0), List.filled(80, 999))
-  for task in 1..80 { project.paint(project.cell(task, task - 1), :strong) }
-  schedule = scheduled(project)
+  schedule = scheduled(longest())
   expect schedule.finish == 79_920 and schedule.bars.all(bar => bar.is_critical())
 }
 

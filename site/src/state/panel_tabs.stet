@@ -2,6 +2,7 @@
 pub table Tab | label: Str {
   assumptions | "Assumptions"
   work_order  | "Work order"
+  schedule    | "Schedule"
   tasks       | "Tasks"
 }
 

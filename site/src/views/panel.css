@@ -23,4 +23,11 @@ aside {
 
 @media (width < 960px) {
   aside { min-height: 60dvh; border-top: 1px solid var(--rule); border-left: 0 }
+
+  /* The page scrolls here, and the schedule's scale has to stick to the top of that. */
+  .panel-body { overflow-y: visible }
+}
+
+@media (width < 360px) {
+  .panel-tabs { justify-content: space-between; gap: 0; padding-inline: 0.75rem }
 }

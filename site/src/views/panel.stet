@@ -3,6 +3,7 @@ import widgets/tabs
 import ../state/panel_tabs { Tab }
 import ./assumptions { Assumptions }
 import ./tasks { Tasks }
+import ./timeline { Timeline }
 import ./work_order { WorkOrder }
 
 pub view Panel() {
@@ -21,6 +22,7 @@ pub view Panel() {
       match panel_tabs.current {
         :assumptions => <Assumptions/>
         :work_order => <WorkOrder/>
+        :schedule => <Timeline/>
         :tasks => <Tasks/>
       }
     </tabs.Panel>

@@ -32,4 +32,4 @@ textarea { min-height: 0; max-height: 12lh; resize: none }
 .days-heading { margin: 0 2.9rem -0.8rem 0; font-size: 0.86rem; text-align: end }
 
 .task-list { gap: 0.25rem }
-.task-list > :global(li) { padding-block: 0 }
+.task-list > :global(li) { padding-block: 0.15rem }

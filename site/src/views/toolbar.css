@@ -16,3 +16,7 @@ small {
   .segmented { display: flex; width: 100% }
   .segmented button { flex: auto; padding-inline: 0.4rem }
 }
+
+@media (width < 360px) {
+  .segmented { flex-wrap: wrap }
+}
