@@ -166,3 +166,75 @@ test "the copied brief ends with the schedule, where tasks that share a name hav
 
     """
 }
+
+fn start_on(tab: BrowserTab, date: Str) {
+  tab.click("Schedule")
+  tab.type("Start date", date)
+}
+
+test "with a start date, each day reads as a date, until it's cleared" {
+  tab = open_house()
+  enter_days(tab)
+  undated = read_brief(tab)
+  start_on(tab, "2027-01-09")
+  dated = read_brief(tab)
+  expect dated.summary.ends_with(" It finishes on 26 Jan 2027.")
+  expect dated.schedule[2] == "Structure: 14 Jan 2027 to 20 Jan 2027, critical"
+  expect risks(tab)[1].starts_with("Needed on 11 Jan 2027, and checked after 15 Jan 2027.")
+  expect undated.whole.contains("day 1") and not dated.whole.contains("day ")
+  start_on(tab, "")
+  expect read_brief(tab) == undated
+}
+
+test "a start date makes no schedule by itself" {
+  tab = open_house()
+  before = read_brief(tab)
+  start_on(tab, "2027-01-09")
+  expect read_brief(tab) == before
+}
+
+test "days and the start date survive a reload and a project file, which is checked" {
+  tab = open_house()
+  enter_days(tab)
+  start_on(tab, "2027-01-09")
+  dated = read_brief(tab)
+  tab.reload()
+  expect read_brief(tab) == dated and dated.summary.ends_with("26 Jan 2027.")
+
+  for label in ["Download", "Whole project (JSON)", "New", "Blank project", "Replace"] {
+    tab.click(label)
+  }
+
+  file = tab.downloads()[0].text()
+  choose(tab, "house.json", file.bytes)
+  expect read_brief(tab) == dated
+
+  tab.click("Tasks")
+  tab.type("Days of task 4", "14")
+  tab.click("Undo")
+  expect tab.value("Days of task 4") == "4" and read_brief(tab) == dated
+
+  (good, bad) = each((`"days":3`, `"days":0`), ("2027-01-09", "2100-01-09"))
+  choose(tab, "bad.json", file.replace(good, bad).bytes)
+  expect tab.has_text(css(".toast"), "or it's damaged.") and read_brief(tab) == dated
+}
+
+test "the grid's CSV file is the same with days and a start date" {
+  tab = open_house()
+  for label in ["Download", "Just the grid (CSV)"] { tab.click(label) }
+  enter_days(tab)
+  start_on(tab, "2027-01-09")
+  for label in ["Download", "Just the grid (CSV)"] { tab.click(label) }
+  expect tab.downloads()[1].body == tab.downloads()[0].body
+}
+
+test "two tabs keep each other's days and dates" {
+  first = open_project(projects.timed_house())
+  second = open_tab("/")
+  first.click("Tasks")
+  first.type("Days of task 4", "14")
+  start_on(second, "2027-01-09")
+  first.press("enter")
+  expect second.texts(css(".finish")) == ["It finishes on 9 Feb 2027."]
+  expect read_brief(first) == read_brief(second)
+}

@@ -88,7 +88,8 @@ pub fn brief(project: Project, plan: Plan) -> Brief {
     items: plan.assumptions.map(mark => item(names, plan, schedule, mark)),
     note: work_order_note(schedule is not none),
     stages,
-    schedule: schedule.map(it => it.by_first_day().map(bar => bar_line(names, plan, it, bar))) else [],
+    schedule: schedule.map(it => it.by_first_day().map(bar => bar_line(names, plan, it, bar)))
+      else [],
   }
 }
 
@@ -174,7 +175,9 @@ pub fn Brief.plain_text(self) -> Text {
     result.contains(". {it.link} [{it.status}]\n   {it.wording}\n   {it.risk}\n")
   }
 
-  claim result.bytes.ends_with(@stages.flat_map(stage => stage_text(stage)) + schedule_text(@schedule))
+  claim result.bytes.ends_with(
+    @stages.flat_map(stage => stage_text(stage)) + schedule_text(@schedule)
+  )
 
   var out = "{@title}\n{@summary}\n"
   if not @items.is_empty() { out.add("\nASSUMPTIONS\n") }
@@ -197,7 +200,11 @@ pub fn Brief.plain_text(self) -> Text {
 }
 
 spec fn schedule_text(lines: [Text]) -> [u8] {
-  if lines.is_empty() { [] } else { "\nSCHEDULE\n".bytes + lines.flat_map(text => "- {text}\n".bytes) }
+  if lines.is_empty() {
+    []
+  } else {
+    "\nSCHEDULE\n".bytes + lines.flat_map(text => "- {text}\n".bytes)
+  }
 }
 
 spec fn stage_text(stage: StageLines) -> [u8] {

@@ -1,6 +1,7 @@
 // What a project lead writes down: the tasks, and who needs whose results.
 import json { Json }
 import unicode
+import ./calendar { StartDate }
 
 // A larger grid can't be read on a screen.
 pub const max_tasks = 80
@@ -43,6 +44,7 @@ pub type Project {
   pub title: Text,
   pub readonly tasks: List<Task>,
   pub readonly links: Map<Cell, Link>,
+  pub readonly start_date: StartDate? = none,
   last_order: List<Int>? = none,
 } where tasks.size <= max_tasks
   // No two tasks have the same id.
@@ -108,7 +110,10 @@ pub fn Project.change(edit self, order: [Size], make_change: pure fn(edit Projec
 
 // Whether the two differ in nothing but their last order.
 pub fn Project.has_contents_of(self, other: Project) -> Bool {
-  @title == other.title and @tasks == other.tasks and @links == other.links
+  @title == other.title
+    and @tasks == other.tasks
+    and @links == other.links
+    and @start_date == other.start_date
 }
 
 // Returns false if the project is full.
@@ -150,6 +155,12 @@ pub fn Project.set_days(edit self, id: Int, days: Days?) {
 
   index = @index_of(id) else return
   @tasks[index].days = days
+}
+
+pub fn Project.set_start_date(edit self, date: StartDate?) {
+  claim @start_date == date and @tasks == old @tasks and @links == old @links
+
+  @start_date = date
 }
 
 // Moves a task to just before another in the list, or to the end if there's no other.

@@ -103,6 +103,12 @@ test "a task's days stay with it when it's renamed or moved, and go when it does
   expect project.add_task("Walls") and project.tasks.all(task => task.days is none)
 }
 
+test "a file is read only if its start is a date from 2000 to 2099" {
+  date = each("2000-01-01", "2099-12-31", "1999-12-31", "2100-01-01", "2027-02-29", "soon")
+  saved = json.encode(three_tasks()).replace(`"tasks":`, "\"start_date\":\"{date}\",\"tasks\":")
+  expect (json.try_decode<Project>(saved) is not none) == (date is "2000-01-01" | "2099-12-31")
+}
+
 test "a file is read only if its days are whole numbers from 1 to 999" {
   days = each("1", "999", "0", "1000", "-3", "2.5", `"3"`)
   saved = json.encode(three_tasks()).replace(`"id":2`, "\"id\":2,\"days\":{days}")

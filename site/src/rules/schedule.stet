@@ -1,4 +1,5 @@
 // When each task runs, in working days that count from 1. Tasks are known by their places.
+import ./calendar { StartDate, date_of, date_text }
 import ./marks { Mark }
 import ./plan { Plan }
 import ./project { Project }
@@ -18,7 +19,7 @@ pub fn Bar.remark(self) -> Text {
 pub fn count_days(count: Int) -> Text { count.with_noun("day", "days") }
 
 // `bars` has one for each task, in working order.
-pub type Schedule { pub readonly bars: List<Bar>, pub readonly finish: Int }
+pub type Schedule { pub readonly bars: List<Bar>, pub readonly finish: Int, start_date: StartDate? }
   // The project finishes when its last task does.
   claim any bar in @bars { bar.last == @finish }
   claim every place, bar in @bars {
@@ -110,7 +111,7 @@ pub fn schedule_of(project: Project, plan: Plan) -> Schedule? {
     has_estimate: estimates[place] is not none,
   })
 
-  Schedule { bars, finish }
+  Schedule { bars, finish, start_date: project.start_date }
 }
 
 // The bars by first day, and then in working order.
@@ -123,8 +124,14 @@ pub fn Schedule.by_first_day(self) -> List<Bar> {
   @bars.sorted_by(bar => (bar.first, bar.place))
 }
 
-// What people call a working day.
-pub fn Schedule.day(self, day: Int) -> Text { "day {day.with_commas()}" }
+// Such as "day 12", or "26 Jan 2027" if the project has a start date.
+pub fn Schedule.day(self, day: Int) -> Text {
+  if @start_date is some(start) {
+    date_text(date_of(start, day))
+  } else {
+    "day {day.with_commas()}"
+  }
+}
 
 pub fn Schedule.span(self, bar: Bar) -> Text { "{@day(bar.first)} to {@day(bar.last)}" }
 

@@ -15,6 +15,17 @@ test "an untouched example is replaced without a question" {
   expect tab.count(css(".row-name")) == 0 and tab.is_focused("New tasks")
 }
 
+test "an example that has been given other days or a start date is one's own work" {
+  tab = open_tab("/")
+  (panel, field, text) =
+    each(("Tasks", "Days of task 1", "77"), ("Schedule", "Start date", "2027-01-09"))
+  tab.click(panel)
+  tab.type(field, text)
+  tab.click("New")
+  tab.click("Blank project")
+  expect tab.is_visible("Replace the open project?")
+}
+
 test "one's own work is replaced only on a yes, and Undo brings it back" {
   tab = open_sketch([".s", "w."])
   for answer in ["Cancel", "Replace"] {

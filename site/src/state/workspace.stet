@@ -1,6 +1,7 @@
 // The open project, which is saved in the browser, and the plan that follows from it.
 import storage
 import extra/undo
+import ../rules/calendar { StartDate }
 import ../rules/examples { Example }
 import ../rules/marks { marks }
 import ../rules/names { names_of }
@@ -13,7 +14,7 @@ import ../rules/spots { Spot }
 const max_undo_steps = 200
 
 // Somewhere that text is typed.
-pub type Field = title | name(Int) | wording(Cell)
+pub type Field = title | name(Int) | wording(Cell) | start_date
 
 // Undo would erase another tab's work, so that clears the history.
 live saved = storage.slot("project", Example.library.project(), on.outside_change: forget_history())
@@ -46,8 +47,10 @@ pub fn change(make_change: pure fn(edit Project), field: Field? = none) {
   save(it => it.change(if it == shown { order } else { untangle(it).order }, make_change), field)
 }
 
-// This leaves the last order as it is, since a search from a newer one might move rows.
+// These two leave the last order as it is, since a search from a newer one might move rows.
 pub fn set_days(id: Int, days: Days?) { save(it => it.set_days(id, days), none) }
+
+pub fn set_start_date(date: StartDate?) { save(it => it.set_start_date(date), :start_date) }
 
 // Makes a change as one step to undo. Typing that goes on in the same `field` joins the last step.
 fn save(make_change: pure fn(edit Project), field: Field?) {

@@ -5,8 +5,10 @@ import ../rules/scale { Scale, scale_for }
 import ../rules/schedule { Bar, Schedule }
 import ../state/cursor
 import ../state/workspace
+import ./start_date { StartDateField }
 
 pub view Timeline() {
+  <StartDateField/>
   if workspace.schedule is some(schedule) {
     <h3 class="finish">"It finishes on {schedule.day(schedule.finish)}."</h3>
     <Chart schedule={schedule}/>

@@ -62,7 +62,9 @@ test "the longest project needs no sideways scrolling, and its labels don't over
   var project = projects.longest()
   project.rename_task(1, "Long".repeat(40))
   tab = open_schedule(project)
-  expect tab.texts(css(".finish")) == ["It finishes on day 79,920."]
+  (start, finish) = each(("", "day 79,920"), ("2027-01-11", "12 May 2333"))
+  tab.type("Start date", start)
+  expect tab.texts(css(".finish")) == ["It finishes on {finish}."]
   expect tab.count(css(".timed.critical")) == 80
   for width in [320, 390, 960, 1440] {
     tab.resize(width, 740)

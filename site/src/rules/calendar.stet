@@ -1,0 +1,22 @@
+// The dates of working days, which are Monday to Friday, with no holidays.
+import time { Date }
+
+pub type StartDate = Date where 2000 <= it.year <= 2099
+
+// Reads a date such as "2027-01-09".
+pub fn parse_start(text: Str) -> StartDate? { StartDate.of(try Date.parse(text)) }
+
+// Day 1 is the first weekday on or after the start.
+pub fn date_of(start: StartDate, day: Int) -> Date {
+  require 1 <= day <= 1_000_000
+
+  // A start on a weekend comes after all five working days of its week.
+  since_monday = min(start.weekday() - 1, 5) + day - 1
+  offset = since_monday / 5 * 7 + since_monday % 5 - (start.weekday() - 1)
+  start.plus_days(offset) else panic("a million working days take under 4,000 years")
+}
+
+// Such as "26 Jan 2027".
+pub fn date_text(date: Date) -> Text {
+  "{date.day} {time.month_names[date.month - 1][..3]} {date.year}"
+}

@@ -1,0 +1,55 @@
+import test_tabs { BrowserTab, css }
+import ../helpers { open_project, saved_project }
+import ../rules/calendar { parse_start }
+import ../rules/helpers as projects
+
+with test_tabs
+
+// The example of five tasks, which starts on 9 January 2027.
+fn open_dated() -> BrowserTab {
+  var project = projects.timed_house()
+  project.set_start_date(parse_start("2027-01-09"))
+  tab = open_project(project)
+
+  // Asking about layout moves a test to Chromium, where a date is typed a part at a time.
+  _ = tab.bounding_box(css("html"))
+  tab.click("Schedule")
+  tab
+}
+
+test "a date counts at once, changes nothing else, and is one step to undo" {
+  (date, finish) = each(("2000-01-01", "18 Jan 2000"), ("2099-12-31", "15 Jan 2100"))
+  tab = open_dated()
+  var project = saved_project(tab)
+  tab.type("Start date", date)
+  project.set_start_date(parse_start(date))
+  expect tab.texts(css(".finish")) == ["It finishes on {finish}."] and saved_project(tab) == project
+  tab.click("Undo")
+  expect tab.value("Start date") == "2027-01-09" and tab.is_disabled("Undo")
+  expect tab.count(css(".start p")) == 0
+}
+
+test "a date that's out of range gets a message, and the one from before stays whole" {
+  tab = open_dated()
+  tab.type("Start date", each("1999-12-31", "2100-01-01", "0027-03-04"))
+  tab.click("Strong")
+  expect tab.is_visible("The start date must be from 2000 to 2099.")
+  expect tab.value("Start date") == "2027-01-09"
+  expect tab.texts(css(".finish")) == ["It finishes on 26 Jan 2027."]
+}
+
+test "the date is cleared by its button or in its field, and Undo brings it back" {
+  tab = open_dated()
+  if each(true, false) { tab.click("Clear the start date") } else { tab.type("Start date", "") }
+  expect tab.texts(css(".finish")) == ["It finishes on day 12."] and tab.value("Start date") == ""
+  tab.click("Undo")
+  expect tab.value("Start date") == "2027-01-09"
+}
+
+test "with a start date, the tab has a date wherever it had a day" {
+  tab = open_dated()
+  expect tab.texts(css(".scale span"))
+    == ["11 Jan 2027", "14 Jan 2027", "19 Jan 2027", "22 Jan 2027"]
+  expect tab.texts(css(".timed"))[2]
+    == "Structure Loop A 14 Jan 2027 to 20 Jan 2027, critical After 20 Jan 2027, check what Layout assumed."
+}
