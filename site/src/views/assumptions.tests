@@ -20,7 +20,7 @@ test "the example's five backward links are listed under their loops, with the w
   ]
   expect tab.texts(css(".strength")) == ["Weak", "Weak", "Weak", "Medium", "Weak"]
   expect tab.texts(css(".risk"))[0]
-    == "If it's wrong, revisit Floor plans, Fire strategy, Stairs and lifts."
+    == "Needed on day 6, and checked after day 29. If it's wrong, revisit Floor plans, Fire strategy, Stairs and lifts. That's up to 24 days of work, and 24 days of delay."
   expect tab.value("What Floor plans assumes about Structural grid")
     == "Columns stand on a 7.2 m grid."
 }

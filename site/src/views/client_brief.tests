@@ -9,7 +9,7 @@ test "the brief shows the example's assumptions and stages" {
   tab.click("Agreed: Facade without Energy model")
   tab.click("Brief for the client")
   expect tab.texts(css(".summary"))
-    == ["16 tasks in 5 stages, with 3 loops broken by 5 assumptions."]
+    == ["16 tasks in 5 stages, with 3 loops broken by 5 assumptions. It finishes on day 96."]
   expect tab.texts(css(".brief .badge"))
     == ["To confirm", "To confirm", "Agreed", "To confirm", "To confirm"]
   expect tab.texts(css(".brief li"))[3].contains("A heat pump draws on the lake.")

@@ -21,6 +21,11 @@ pub view Help() {
         "Each link that still points backward has to be assumed before its result is known. The "
         "page looks for the weakest set, counting a medium link as 3 weak ones and a strong one as 9."
       </li>
+      <li>
+        <b>"See when you'll finish. "</b>
+        "Enter each task's working days on the Tasks tab. The Schedule tab then shows when each can "
+        "start, and each assumption says what it would cost if it's wrong."
+      </li>
     </ol>
     <h3>"Keys"</h3>
     <p>"In the grid, the arrow keys move, and Space or Enter paints."</p>

@@ -54,7 +54,7 @@ test "only the source of an assumption that's ruled out is flagged" {
 
 test "the tab and the brief both say when to check an assumption" {
   note = "What's in one stage can go on side by side. Work through a loop in order, and check each assumption as soon as the task that it's about is done."
-  tab = open_tab("/")
+  tab = open_project(projects.house())
   tab.click("Work order")
   tab.click("Brief for the client")
   expect tab.has_text(css("aside"), note) and tab.has_text(css(".brief"), note)
