@@ -69,10 +69,7 @@ pub fn brief(project: Project, plan: Plan) -> Brief {
   }
 
   // They see a line for each bar of the schedule, if there is one.
-  claim result.schedule == match schedule_of(project, plan) {
-    some(it) => it.by_first_day().map(bar => bar_line(names_of(project), plan, it, bar))
-    none => []
-  }
+  claim result.schedule == schedule_lines(names_of(project), plan, schedule_of(project, plan))
 
   names = names_of(project)
   schedule = schedule_of(project, plan)
@@ -88,8 +85,7 @@ pub fn brief(project: Project, plan: Plan) -> Brief {
     items: plan.assumptions.map(mark => item(names, plan, schedule, mark)),
     note: work_order_note(schedule is not none),
     stages,
-    schedule: schedule.map(it => it.by_first_day().map(bar => bar_line(names, plan, it, bar)))
-      else [],
+    schedule: schedule_lines(names, plan, schedule),
   }
 }
 
@@ -133,11 +129,15 @@ fn summary(project: Project, plan: Plan) -> Text {
 }
 
 fn line(names: Names, plan: Plan, group: Group) -> Text {
+  claim lists(names, plan, result, group)
+
   plan.order[group.start..group.end].map(task => names.tasks[task].name).join(" → ")
 }
 
-fn bar_line(names: Names, plan: Plan, schedule: Schedule, bar: Bar) -> Text {
-  "{name_at(names, plan, bar.place)}: {schedule.span(bar)}, {bar.remark()}"
+fn schedule_lines(names: Names, plan: Plan, schedule: Schedule?) -> List<Text> {
+  timed = schedule else return []
+  timed.by_first_day()
+    .map(bar => "{name_at(names, plan, bar.place)}: {timed.span(bar)}, {bar.remark()}")
 }
 
 fn item(names: Names, plan: Plan, schedule: Schedule?, mark: Mark) -> Item {

@@ -10,10 +10,22 @@ pub fn parse_start(text: Str) -> StartDate? { StartDate.of(try Date.parse(text))
 pub fn date_of(start: StartDate, day: Int) -> Date {
   require 1 <= day <= 1_000_000
 
+  claim result.weekday() <= 5 and result.day_number() >= start.day_number()
+
   // A start on a weekend comes after all five working days of its week.
   since_monday = min(start.weekday() - 1, 5) + day - 1
   offset = since_monday / 5 * 7 + since_monday % 5 - (start.weekday() - 1)
   start.plus_days(offset) else panic("a million working days take under 4,000 years")
+}
+
+// No weekday is skipped: any from the start up to one working day's date is an earlier working day.
+pub proof fn no_weekday_is_skipped(start: StartDate, day: Int, date: Date) {
+  require 1 <= day < 1_000_000 and date.weekday() <= 5
+  claim date_of(start, day).day_number() < date_of(start, day + 1).day_number()
+  claim not (start.day_number() <= date.day_number() < date_of(start, 1).day_number())
+  claim not (date_of(start, day).day_number()
+    < date.day_number()
+    < date_of(start, day + 1).day_number())
 }
 
 // Such as "26 Jan 2027".

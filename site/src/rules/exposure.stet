@@ -35,8 +35,23 @@ pub fn exposure(plan: Plan, schedule: Schedule, assumption: Mark) -> Exposure {
 // Whether each place is `first`, or builds on it. Marks come row by row, so one pass finds them
 // all.
 fn followers(plan: Plan, first: Size) -> List<Bool> {
+  claim result.size == plan.order.size
+  claim every place, is_found in result { is_found == follows(plan.marks, place, first) }
+
   var found = List.filled_by(plan.order.size, place => place == first)
-  for mark in plan.marks {
+  for at, mark in plan.marks {
+    invariant found.size == plan.order.size
+    invariant every place, is_found in found {
+      is_found
+        == (place == first or any done in plan.marks[..at] {
+          done.row == place and done.column < place and follows(plan.marks, done.column, first)
+        })
+    }
+
+    prove if mark.column < mark.row {
+      found[mark.column] == follows(plan.marks, mark.column, first)
+    }
+
     if mark.column < mark.row and found[mark.column] { found[mark.row] = true }
   }
 

@@ -23,6 +23,9 @@ pub type Plan {
 }
   claim are_end_to_end(@groups, @order.size) and are_in_stages(@groups)
   claim are_row_by_row(@marks) and have_one_place_each(@marks)
+  claim every mark in @marks {
+    mark.row != mark.column and mark.row < @order.size and mark.column < @order.size
+  }
   // Every link that points backward appears in the list of assumptions, and nothing else does.
   claim @assumptions == @marks.filter(mark => mark.row < mark.column)
   // Each assumption is inside a box.
@@ -110,20 +113,24 @@ pub fn untangle(project: Project) -> Plan {
   // stage just before its own.
   claim every own in result.groups { is_earliest(result.groups, result.marks, own) }
 
-  standings = standings_of(project)
+  grid = project.without_days()
+  prove needs_of(grid) == needs_of(project)
+  prove unagreed_needs_of(grid) == unagreed_needs_of(project)
+  prove refused_needs_of(grid) == refused_needs_of(project)
+  standings = standings_of(grid)
   order = line_up(standings)
   line = order.map(task => standings[task])
   groups = cut(line)
-  all_marks = marks(project, order)
+  all_marks = marks(grid, order)
   prove every mark in all_marks {
     line[mark.row].leader == line[mark.column].leader
       or line[mark.column].stage < line[mark.row].stage
   }
 
-  proof links_are_marked(project, order, all_marks)
-  proof groups_are_earliest(needs_of(project), standings, order, groups, all_marks)
+  proof links_are_marked(grid, order, all_marks)
+  proof groups_are_earliest(needs_of(grid), standings, order, groups, all_marks)
   proof no_stage_is_empty(groups, all_marks)
-  proof assumptions_are_needed(project, standings, order, all_marks)
+  proof assumptions_are_needed(grid, standings, order, all_marks)
   Plan {
     order,
     groups,
@@ -204,4 +211,10 @@ pub proof fn reopens_the_same(project: Project) {
   }
 
   maps_go_by_entries()
+}
+
+// Days and dates never change the working order, boxes, stages or which links are assumed.
+pub proof fn days_change_no_plan(before: Project, after: Project) {
+  require identical(after.without_days(), before.without_days())
+  claim untangle(after) == untangle(before)
 }

@@ -116,6 +116,13 @@ pub fn Project.has_contents_of(self, other: Project) -> Bool {
     and @start_date == other.start_date
 }
 
+// The project with no days and no start date. Its plan is worked out from this alone.
+pub fn Project.without_days(self) -> Project {
+  claim never panics
+
+  Project { ..self, tasks: @tasks.map(task => Task { ..task, days: none }), start_date: none }
+}
+
 // Returns false if the project is full.
 pub fn Project.add_task(edit self, name: Str) -> Bool {
   claim result == (old @tasks.size < max_tasks)
@@ -151,14 +158,15 @@ pub fn Project.rename_task(edit self, id: Int, name: Str) {
 
 pub fn Project.set_days(edit self, id: Int, days: Days?) {
   claim @tasks == (old @tasks).map(task => if task.id == id { Task { ..task, days } } else { task })
-  claim @links == old @links
+  claim identical(@without_days(), (old self).without_days()) and @start_date == old @start_date
 
   index = @index_of(id) else return
   @tasks[index].days = days
 }
 
 pub fn Project.set_start_date(edit self, date: StartDate?) {
-  claim @start_date == date and @tasks == old @tasks and @links == old @links
+  claim @start_date == date and @tasks == old @tasks
+  claim identical(@without_days(), (old self).without_days())
 
   @start_date = date
 }

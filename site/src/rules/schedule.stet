@@ -1,6 +1,7 @@
 // When each task runs, in working days that count from 1. Tasks are known by their places.
 import ./calendar { StartDate, date_of, date_text }
 import ./marks { Mark }
+import ./outline { groups_are_apart }
 import ./plan { Plan }
 import ./project { Project }
 import ./reach { Relation }
@@ -135,8 +136,14 @@ pub fn Schedule.day(self, day: Int) -> Text {
 
 pub fn Schedule.span(self, bar: Bar) -> Text { "{@day(bar.first)} to {@day(bar.last)}" }
 
-// Which task waits for which. None waits for a later one.
+// Which task waits for which.
 fn waits_of(plan: Plan) -> Relation {
+  claim result.size() == plan.order.size and points_forward(result)
+  claim every place in 0..result.size() {
+    every other in 0..result.size() { result.has(place, other) == waits_for(plan, place, other) }
+  }
+
+  proof groups_are_apart(plan)
   spans = List.filled_by(plan.order.size, place => {
     plan.marks
       .filter(mark => mark.row == place and not mark.is_backward())
@@ -146,13 +153,44 @@ fn waits_of(plan: Plan) -> Relation {
   Relation.of(plan.order.size, (place, other) => spans[place].any(span => span.0 <= other < span.1))
 }
 
+// Whether each task waits only for earlier ones.
+spec fn points_forward(waits: Relation) -> Bool {
+  every place in 0..waits.size() {
+    every other in place..waits.size() { not waits.has(place, other) }
+  }
+}
+
 // The start and the end of the places that a forward link makes its task wait for.
 fn awaited(plan: Plan, mark: Mark) -> (Int, Int) {
+  claim every other: Size {
+    (result.0 <= other < result.1)
+      == if are_together(plan, mark.row, mark.column) {
+        mark.column == other
+      } else {
+        are_together(plan, mark.column, other)
+      }
+  }
+
+  proof groups_are_apart(plan)
   group = plan.groups.first_where(it => it.holds(mark.column)) else panic("each task has a group")
   if group.holds(mark.row) { (mark.column, mark.column + 1) } else { (group.start, group.end) }
 }
 
 fn first_days(waits: Relation, days: [Int]) -> List<Int> {
+  proved require waits.size() == days.size
+  claim result.size == days.size
+  claim every place, first in result {
+    first >= 1 and every other in 0..place {
+      if waits.has(place, other) { result[other] + days[other] <= first }
+    }
+  }
+
+  claim every place, first in result {
+    first == 1 or any other in 0..place {
+      waits.has(place, other) and result[other] + days[other] == first
+    }
+  }
+
   var firsts = List<Int>()
   for place in 0..days.size {
     var first = 1
@@ -168,6 +206,20 @@ fn first_days(waits: Relation, days: [Int]) -> List<Int> {
 
 // The last day on which each task could end, and still leave time for all that waits for it.
 fn deadlines_of(waits: Relation, days: [Int], finish: Int) -> List<Int> {
+  proved require waits.size() == days.size
+  claim result.size == days.size
+  claim every place, deadline in result {
+    deadline <= finish and every other in place + 1..days.size {
+      if waits.has(other, place) { deadline <= result[other] - days[other] }
+    }
+  }
+
+  claim every place, deadline in result {
+    deadline == finish or any other in place + 1..days.size {
+      waits.has(other, place) and deadline == result[other] - days[other]
+    }
+  }
+
   var deadlines = List.filled(days.size, finish)
   for place in reverse 0..days.size {
     var deadline = finish

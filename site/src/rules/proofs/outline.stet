@@ -1,7 +1,7 @@
 // The lemmas that show that sorting the assumptions into their loops loses none of them.
 part of outline
 
-proof fn groups_are_apart(plan: Plan) {
+pub proof fn groups_are_apart(plan: Plan) {
   claim every j, later in plan.groups {
     every i in 0..j { plan.groups[i].end <= later.start }
   }
