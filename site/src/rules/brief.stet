@@ -135,6 +135,8 @@ fn line(names: Names, plan: Plan, group: Group) -> Text {
 }
 
 fn schedule_lines(names: Names, plan: Plan, schedule: Schedule?) -> List<Text> {
+  claim result.size == (schedule?.bars.size else 0)
+
   timed = schedule else return []
   timed.by_first_day()
     .map(bar => "{name_at(names, plan, bar.place)}: {timed.span(bar)}, {bar.remark()}")

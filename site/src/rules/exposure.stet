@@ -1,7 +1,8 @@
 // What a wrong assumption would cost, once there's a schedule.
 import ./marks { Mark, follows }
 import ./plan { Plan }
-import ./schedule { Bar, Schedule }
+import ./project { Project }
+import ./schedule { Bar, Schedule, results_come_first, schedule_of }
 
 // The assumption is needed on the day `needed`, and checked after the day `checked`.
 // - `at_risk` has the tasks to revisit, in working order.
@@ -30,6 +31,20 @@ pub fn exposure(plan: Plan, schedule: Schedule, assumption: Mark) -> Exposure {
     work: at_risk.sum(bar => min(bar.last, checked) - bar.first + 1),
     delay: max(0, checked + 1 - own.first - own.spare),
   }
+}
+
+// The client is never told that an assumption is checked before it's needed, or that it risks
+// nothing: its own task and its source are always to be revisited.
+pub proof fn something_is_at_risk(project: Project, plan: Plan, schedule: Schedule, mark: Mark) {
+  require plan.order.size == project.size() and every task in plan.order { task < project.size() }
+  require schedule_of(project, plan) == schedule and plan.assumptions.has(mark)
+  claim if exposure(plan, schedule, mark) returns found {
+    found.needed < found.checked
+      and found.at_risk.has(schedule.bars[mark.row])
+      and found.at_risk.has(schedule.bars[mark.column])
+  }
+
+  results_come_first(project, plan, schedule, mark.column, mark.row)
 }
 
 // Whether each place is `first`, or builds on it. Marks come row by row, so one pass finds them

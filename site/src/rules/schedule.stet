@@ -1,6 +1,6 @@
 // When each task runs, in working days that count from 1. Tasks are known by their places.
 import ./calendar { StartDate, date_of, date_text }
-import ./marks { Mark }
+import ./marks { Mark, follows }
 import ./outline { groups_are_apart }
 import ./plan { Plan }
 import ./project { Project }
@@ -113,6 +113,28 @@ pub fn schedule_of(project: Project, plan: Plan) -> Schedule? {
   })
 
   Schedule { bars, finish, start_date: project.start_date }
+}
+
+// Whatever the loops and the waiting, nobody is told to start before a result that they build on.
+pub proof fn results_come_first(
+  project: Project,
+  plan: Plan,
+  schedule: Schedule,
+  later: Size,
+  earlier: Size,
+) {
+  require plan.order.size == project.size() and every task in plan.order { task < project.size() }
+  require schedule_of(project, plan) == schedule
+  require later < plan.order.size and follows(plan.marks, later, earlier)
+  claim later == earlier
+    or (earlier < later and schedule.bars[earlier].last < schedule.bars[later].first)
+  decreases later
+
+  link = plan.marks.first_where(
+    mark => mark.row == later and mark.column < later and follows(plan.marks, mark.column, earlier)
+  ) else return
+  prove waits_for(plan, later, link.column)
+  results_come_first(project, plan, schedule, link.column, earlier)
 }
 
 // The bars by first day, and then in working order.
