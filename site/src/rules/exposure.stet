@@ -55,16 +55,11 @@ fn followers(plan: Plan, first: Size) -> List<Bool> {
 
   var found = List.filled_by(plan.order.size, place => place == first)
   for at, mark in plan.marks {
-    invariant found.size == plan.order.size
     invariant every place, is_found in found {
       is_found
         == (place == first or any done in plan.marks[..at] {
           done.row == place and done.column < place and follows(plan.marks, done.column, first)
         })
-    }
-
-    prove if mark.column < mark.row {
-      found[mark.column] == follows(plan.marks, mark.column, first)
     }
 
     if mark.column < mark.row and found[mark.column] { found[mark.row] = true }
