@@ -11,6 +11,13 @@ pub view Tasks() {
   // The id of the task whose days were typed last, if they weren't valid.
   var refused: Int? = none
 
+  // After an edit, that id may be another task's.
+  task drop_message {
+    restart on workspace.project
+
+    @refused = none
+  }
+
   <NewTasks/>
   if workspace.project.size() == 0 { return }
   <p class="days-heading muted" aria-hidden="true">"Working days"</p>

@@ -124,3 +124,13 @@ test "entering days changes nothing else in the project, not even its last order
   project.set_days(project.tasks[2].id, 12)
   expect saved_project(tab) == project
 }
+
+test "the message about a task's days doesn't pass to a new task that gets its id" {
+  tab = open_sketch(["."])
+  give_days(tab, 1, "0")
+  expect tab.count(css(".task p")) == 1
+  tab.click("Remove A")
+  tab.type("New tasks", "Roof")
+  tab.press("enter")
+  expect tab.count(css(".task")) == 1 and tab.count(css(".task p")) == 0
+}
