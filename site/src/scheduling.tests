@@ -238,3 +238,11 @@ test "two tabs keep each other's days and dates" {
   expect second.texts(css(".finish")) == ["It finishes on 9 Feb 2027."]
   expect read_brief(first) == read_brief(second)
 }
+
+test "the printed brief ends with the schedule" {
+  tab = open_project(projects.timed_house())
+  tab.click("Brief for the client")
+  tab.set_printing(true)
+  expect tab.texts(css(".brief h3")) == ["Assumptions", "Work order", "Schedule"]
+  expect tab.is_visible("Permit: day 9 to day 12, critical") and not tab.is_visible("Copy as text")
+}

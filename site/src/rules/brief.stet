@@ -8,7 +8,7 @@ import ./outline { loops_of, stages_of }
 import ./plan { Plan, untangle }
 import ./project { Answer, Cell, Link, Project }
 import ./rework { rework }
-import ./schedule { Bar, Schedule, count_days, schedule_of }
+import ./schedule { Schedule, count_days, schedule_of }
 
 pub data Item { link: Text, wording: Text, risk: Text, status: Text }
 

@@ -18,7 +18,8 @@ pub fn date_of(start: StartDate, day: Int) -> Date {
   start.plus_days(offset) else panic("a million working days take under 4,000 years")
 }
 
-// No weekday is skipped: any from the start up to one working day's date is an earlier working day.
+// Each working day comes after the one before, and no weekday is left out between them, or between
+// the start and day 1.
 pub proof fn no_weekday_is_skipped(start: StartDate, day: Int, date: Date) {
   require 1 <= day < 1_000_000 and date.weekday() <= 5
   claim date_of(start, day).day_number() < date_of(start, day + 1).day_number()

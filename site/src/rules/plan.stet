@@ -113,6 +113,7 @@ pub fn untangle(project: Project) -> Plan {
   // stage just before its own.
   claim every own in result.groups { is_earliest(result.groups, result.marks, own) }
 
+  // What follows can't see the days or the start date, so they can't change the plan.
   grid = project.without_days()
   prove needs_of(grid) == needs_of(project)
   prove unagreed_needs_of(grid) == unagreed_needs_of(project)
