@@ -1,6 +1,7 @@
 // The dates of working days, which are Monday to Friday, with no holidays.
 import time { Date }
 
+// When a project is to start, or a task that's booked.
 pub type StartDate = Date where 2000 <= it.year <= 2099
 
 // Reads a date such as "2027-01-09".

@@ -113,7 +113,7 @@ pub fn untangle(project: Project) -> Plan {
   // stage just before its own.
   claim every own in result.groups { is_earliest(result.groups, result.marks, own) }
 
-  // What follows can't see the days or the start date, so they can't change the plan.
+  // What follows can't see the days, the bookings or the start date, so they can't change the plan.
   grid = project.without_days()
   prove needs_of(grid) == needs_of(project)
   prove unagreed_needs_of(grid) == unagreed_needs_of(project)
@@ -214,7 +214,8 @@ pub proof fn reopens_the_same(project: Project) {
   maps_go_by_entries()
 }
 
-// Days and dates never change the working order, boxes, stages or which links are assumed.
+// Days, bookings and the start date never change the working order, boxes, stages or which links
+// are assumed.
 pub proof fn days_change_no_plan(before: Project, after: Project) {
   require identical(after.without_days(), before.without_days())
   claim untangle(after) == untangle(before)

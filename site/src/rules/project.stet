@@ -29,7 +29,7 @@ pub const max_days = 999
 // How many working days a task takes.
 pub type Days = Int where 1 <= it <= max_days
 
-pub data Task { key id: Int, name: Text, days: Days? = none }
+pub data Task { key id: Int, name: Text, days: Days? = none, booking: StartDate? = none }
 
 pub fn Task.label(self) -> Text { trimmed_or(@name, "Unnamed task") }
 
@@ -116,11 +116,12 @@ pub fn Project.has_contents_of(self, other: Project) -> Bool {
     and @start_date == other.start_date
 }
 
-// The project with no days and no start date. Its plan is worked out from this alone.
+// The project with no days, bookings or start date. Its plan is worked out from this alone.
 pub fn Project.without_days(self) -> Project {
   claim never panics
 
-  Project { ..self, tasks: @tasks.map(task => Task { ..task, days: none }), start_date: none }
+  tasks = @tasks.map(task => Task { ..task, days: none, booking: none })
+  Project { ..self, tasks, start_date: none }
 }
 
 // Returns false if the project is full.
@@ -162,6 +163,15 @@ pub fn Project.set_days(edit self, id: Int, days: Days?) {
 
   index = @index_of(id) else return
   @tasks[index].days = days
+}
+
+pub fn Project.set_booking(edit self, id: Int, booking: StartDate?) {
+  claim @tasks
+    == (old @tasks).map(task => if task.id == id { Task { ..task, booking } } else { task })
+  claim identical(@without_days(), (old self).without_days()) and @start_date == old @start_date
+
+  index = @index_of(id) else return
+  @tasks[index].booking = booking
 }
 
 pub fn Project.set_start_date(edit self, date: StartDate?) {

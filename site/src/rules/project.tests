@@ -1,4 +1,5 @@
 import json
+import ./calendar { parse_start }
 
 fn three_tasks() -> Project {
   var project = Project("Shed")
@@ -62,6 +63,7 @@ type Edit =
   | add(Text)
   | rename(Id, Text)
   | estimate(Id, Days?)
+  | book(Id, StartDate?)
   | move(Id, Id?)
   | remove(Id)
   | paint(Id, Id, Strength?)
@@ -75,6 +77,7 @@ test "whatever is done to a project, it reads back from its file as it was" (edi
       :add(name) => _ = project.add_task(name)
       :rename(id, name) => project.rename_task(id, name)
       :estimate(id, days) => project.set_days(id, days)
+      :book(id, date) => project.set_booking(id, date)
       :move(id, before) => project.move_task(id, before.map(it => Int(it)))
       :remove(id) => project.remove_task(id)
       :paint(task, source, strength) => project.paint(Cell { task, source }, strength)
@@ -113,4 +116,30 @@ test "a file is read only if its days are whole numbers from 1 to 999" {
   days = each("1", "999", "0", "1000", "-3", "2.5", `"3"`)
   saved = json.encode(three_tasks()).replace(`"id":2`, "\"id\":2,\"days\":{days}")
   expect (json.try_decode<Project>(saved) is not none) == (days is "1" | "999")
+}
+
+test "a task's booking stays with it when it's renamed, moved or given days, and goes when it does" {
+  var project = three_tasks()
+  booking = parse_start("2027-01-16")
+  project.set_booking(2, booking)
+  project.rename_task(2, "Frame")
+  project.move_task(2, 1)
+  project.set_days(2, 7)
+  expect project.tasks[0] == Task { id: 2, name: "Frame", days: 7, booking }
+  expect project.tasks.count(task => task.booking is not none) == 1
+  project.remove_task(2)
+  expect project.add_task("Walls") and project.tasks.all(task => task.booking is none)
+}
+
+test "a file is read only if its bookings are dates from 2000 to 2099" {
+  date = each("2000-01-01", "2099-12-31", "1999-12-31", "2100-01-01", "2027-02-29", "soon")
+  saved = json.encode(three_tasks()).replace(`"id":2`, "\"id\":2,\"booking\":\"{date}\"")
+  expect (json.try_decode<Project>(saved) is not none) == (date is "2000-01-01" | "2099-12-31")
+}
+
+test "a file from before bookings has none, and is written back as it was" {
+  saved = `{"title":"Shed","tasks":[{"id":1,"name":"Base","days":3}],"links":[],"start_date":"2027-01-09"}`
+  project = json.decode<Project>(saved)
+  expect project.tasks == [Task { id: 1, name: "Base", days: 3, booking: none }]
+  expect json.encode(project) == saved
 }
