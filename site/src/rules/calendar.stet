@@ -19,6 +19,12 @@ pub fn date_of(start: StartDate, day: Int) -> Date {
   start.plus_days(offset) else panic("a million working days take under 4,000 years")
 }
 
+// The number of the date's working day, or the Monday after's. It's under 1 if that's before day 1.
+pub fn day_of(start: StartDate, date: StartDate) -> Int {
+  weeks = (date.monday().day_number() - start.monday().day_number()) / 7
+  weeks * 5 + min(date.weekday() - 1, 5) - min(start.weekday() - 1, 5) + 1
+}
+
 // Each working day comes after the one before, and no weekday is left out between them, or between
 // the start and day 1.
 pub proof fn no_weekday_is_skipped(start: StartDate, day: Int, date: Date) {

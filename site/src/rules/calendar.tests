@@ -30,5 +30,14 @@ test "working days are those of a calendar that's gone through a day at a time" 
   }
 }
 
+test "a date on a weekend has the Monday's day, and one before day 1 has none of the project's" {
+  start = on(each("2027-01-09", "2027-01-10", "2027-01-11"))
+  dates = [1, 8, 9, 10, 11, 15, 16, 17, 18].map(day => on("2027-01-{day.zero_pad(2)}"))
+  expect dates.map(date => day_of(start, date)) == [-5, 0, 1, 1, 1, 5, 6, 6, 6]
+}
+
+expect date_text(date_of(on("2000-01-01"), day_of(on("2000-01-01"), on("2099-12-31"))))
+  == "31 Dec 2099"
+
 expect date_text(date_of(on("2027-01-11"), 79_920)) == "12 May 2333"
 expect date_text(date_of(on("2027-08-31"), 2)) == "1 Sep 2027"

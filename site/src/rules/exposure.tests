@@ -1,4 +1,4 @@
-import ./helpers { sketch, timed_tangle, with_days }
+import ./helpers { booked_tangle, sketch, timed_tangle, with_days }
 import ./plan { untangle }
 import ./schedule { schedule_of }
 import ./schedule_model { is_forward, model_of }
@@ -15,7 +15,7 @@ test "a task that starts before the check isn't at risk unless it builds on the 
 
 test "each assumption risks what it does in a project that's run a day at a time" (seed: u16) {
   set_time_limit(120s)
-  project = timed_tangle(seed)
+  project = each(timed_tangle(seed), booked_tangle(seed))
   (plan, model) = (untangle(project), model_of(project))
   schedule = schedule_of(project, plan) else panic("it has days")
   spans = model.run()

@@ -1,5 +1,6 @@
 import json { Json }
 import random
+import ./calendar { StartDate, parse_start }
 import ./plan { untangle }
 import ./project { Answer, Cell, Days, Link, Project, Strength, Task }
 
@@ -71,6 +72,13 @@ pub fn house() -> Project {
 
 pub fn timed_house() -> Project { with_days(house(), [3, 5, 2, 4, 2]) }
 
+// It starts on Saturday 9 January 2027.
+pub fn dated_house() -> Project {
+  var project = timed_house()
+  project.set_start_date(parse_start("2027-01-09"))
+  project
+}
+
 // 80 tasks of 999 days, each needing the one before.
 pub fn longest() -> Project {
   var project = with_days(tangle(80, 0, 0), List.filled(80, 999))
@@ -89,6 +97,20 @@ pub fn timed_tangle(seed: u16) -> Project {
   var rng = random.new(seed)
   project = if seed % 2 == 0 { many_loops(seed) } else { tangle(3 + seed % 9, 22, seed) }
   with_days(project, [2] + List.filled_by(project.size() - 1, _ => rng.below(6)))
+}
+
+// One that starts on any day of the week. About half of its tasks are booked, from 10 days before
+// the start to 29 after.
+pub fn booked_tangle(seed: u16) -> Project {
+  var rng = random.new(seed), project = timed_tangle(seed)
+  start = parse_start("2027-12-{10 + rng.below(7)}") else panic("it's in range")
+  project.set_start_date(start)
+  for id in project.tasks.map(task => task.id) {
+    date = start.plus_days(rng.below(40) - 10) else panic("it's in range")
+    if rng.below(2) == 0 { project.set_booking(id, StartDate.of(date)) }
+  }
+
+  project
 }
 
 // A plain search by ids, which shares nothing with the closure.

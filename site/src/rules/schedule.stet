@@ -1,20 +1,35 @@
 // When each task runs, in working days that count from 1. Tasks are known by their places.
-import ./calendar { StartDate, date_of, date_text }
+import ./calendar { StartDate, date_of, date_text, day_of }
 import ./marks { Mark, follows }
 import ./outline { groups_are_apart }
 import ./plan { Plan }
 import ./project { Project }
 import ./reach { Relation }
 
+// Whether a task starts on its booked day. Without a start date, every task is unbooked.
+pub type Booking = unbooked | met | missed(StartDate)
+
 // The days on which a task is worked on, and how many it could overrun without moving the finish.
-pub data Bar { key place: Size, first: Int, last: Int, spare: Int, has_estimate: Bool }
+pub data Bar {
+  key place: Size,
+  first: Int,
+  last: Int,
+  spare: Int,
+  has_estimate: Bool,
+  booking: Booking,
+}
 
 pub fn Bar.is_critical(self) -> Bool { @spare == 0 }
 
-// Such as "critical", or "1 day spare (no estimate)".
+// Such as "critical", or "1 day spare (no estimate) (booked)".
 pub fn Bar.remark(self) -> Text {
   spare = if @is_critical() { "critical" } else { "{count_days(@spare)} spare" }
-  if @has_estimate { spare } else { "{spare} (no estimate)" }
+  remark = if @has_estimate { spare } else { "{spare} (no estimate)" }
+  match @booking {
+    :unbooked => remark
+    :met => "{remark} (booked)"
+    :missed(date) => "{remark} (misses its booking of {date_text(date)})"
+  }
 }
 
 pub fn count_days(count: Int) -> Text { count.with_noun("day", "days") }
@@ -66,10 +81,10 @@ pub fn schedule_of(project: Project, plan: Plan) -> Schedule? {
     }
   }
 
-  // Nor does it start later than it has to.
+  // Nor does it start later than it has to, unless that's its booked day.
   claim if result is some(it) {
     every bar in it.bars {
-      bar.first == 1 or any other in it.bars {
+      bar.first == 1 or bar.booking == :met or any other in it.bars {
         waits_for(plan, bar.place, other.place) and bar.first == other.last + 1
       }
     }
@@ -100,7 +115,9 @@ pub fn schedule_of(project: Project, plan: Plan) -> Schedule? {
   estimates = plan.order.map(task => project.tasks[task].days)
   days: List<Int> = estimates.map(estimate => estimate else 1)
   waits = waits_of(plan)
-  firsts = first_days(waits, days)
+  bookings = plan.order.map(task => project.tasks[task].booking)
+  earliest = bookings.map(booking => earliest_day(project.start_date, booking))
+  firsts = first_days(waits, days, earliest)
   lasts = List.filled_by(days.size, place => firsts[place] + days[place] - 1)
   finish = lasts.max() else panic("some task has days")
   deadlines = deadlines_of(waits, days, finish)
@@ -110,6 +127,7 @@ pub fn schedule_of(project: Project, plan: Plan) -> Schedule? {
     last: lasts[place],
     spare: deadlines[place] - lasts[place],
     has_estimate: estimates[place] is not none,
+    booking: outcome(project.start_date, bookings[place], firsts[place]),
   })
 
   Schedule { bars, finish, start_date: project.start_date }
@@ -198,24 +216,35 @@ fn awaited(plan: Plan, mark: Mark) -> (Int, Int) {
   if group.holds(mark.row) { (mark.column, mark.column + 1) } else { (group.start, group.end) }
 }
 
-fn first_days(waits: Relation, days: [Int]) -> List<Int> {
-  proved require waits.size() == days.size
+// The day on which a task would start if it waited for nothing.
+fn earliest_day(start_date: StartDate?, booking: StartDate?) -> Int {
+  (some(start), some(date)) = (start_date, booking) else return 1
+  max(1, day_of(start, date))
+}
+
+fn outcome(start_date: StartDate?, booking: StartDate?, first: Int) -> Booking {
+  (some(start), some(date)) = (start_date, booking) else return :unbooked
+  if first == day_of(start, date) { :met } else { :missed(date) }
+}
+
+fn first_days(waits: Relation, days: [Int], earliest: [Int]) -> List<Int> {
+  proved require waits.size() == days.size == earliest.size
   claim result.size == days.size
   claim every place, first in result {
-    first >= 1 and every other in 0..place {
+    first >= earliest[place] and every other in 0..place {
       if waits.has(place, other) { result[other] + days[other] <= first }
     }
   }
 
   claim every place, first in result {
-    first == 1 or any other in 0..place {
+    first == earliest[place] or any other in 0..place {
       waits.has(place, other) and result[other] + days[other] == first
     }
   }
 
   var firsts = List<Int>()
   for place in 0..days.size {
-    var first = 1
+    var first = earliest[place]
     for other in 0..place {
       if waits.has(place, other) { first = max(first, firsts[other] + days[other]) }
     }

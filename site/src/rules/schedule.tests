@@ -1,4 +1,7 @@
-import ./helpers { house, longest, sketch, timed_house, timed_tangle, with_days }
+import ./calendar { parse_start }
+import ./helpers {
+  booked_tangle, dated_house, house, longest, sketch, timed_house, timed_tangle, with_days,
+}
 import ./plan { untangle }
 import ./schedule_model { model_of }
 
@@ -42,14 +45,59 @@ test "each task's days and spare days are those of a project that's run a day at
   seed: u16,
 ) {
   set_time_limit(120s)
-  project = timed_tangle(seed)
+  project = each(timed_tangle(seed), booked_tangle(seed))
   (schedule, model) = (scheduled(project), model_of(project))
   spans = model.run()
   expect schedule.finish == model.finish() and schedule.bars.size == model.order.size
   for place, id in model.order {
     bar = schedule.bars[place]
     expect (bar.first, bar.last) == spans[id]
+    expect (bar.booking == :met) == (model.booked.get(id) == bar.first)
     expect model.finish_if_overrun(id, bar.spare) == schedule.finish
     expect model.finish_if_overrun(id, bar.spare + 1) > schedule.finish
   }
+}
+
+// The line of one task of the house, once it's booked.
+fn line_if_booked(name: Str, date: Str) -> Text {
+  var project = dated_house()
+  index = project.tasks.find_where(task => task.name == name) else panic("there's no {name}")
+  project.set_booking(project.tasks[index].id, parse_start(date))
+  schedule = scheduled(project)
+  bar = schedule.bars[untangle(project).order.find(index) else panic("each task has a place")]
+  "{schedule.span(bar)}, {bar.remark()}"
+}
+
+test "a booking is met on the very day that its task is ready, and missed the day before" {
+  expect line_if_booked("Permit", "2027-01-21") == "21 Jan 2027 to 26 Jan 2027, critical (booked)"
+  expect line_if_booked("Permit", "2027-01-20")
+    == "21 Jan 2027 to 26 Jan 2027, critical (misses its booking of 20 Jan 2027)"
+}
+
+test "a booking for the weekend before day 1 is met, and an earlier one is missed as it was entered" {
+  usual = "11 Jan 2027 to 12 Jan 2027, 10 days spare"
+  expect line_if_booked("Survey", each("2027-01-09", "2027-01-10")) == "{usual} (booked)"
+  expect line_if_booked("Survey", "2027-01-08") == "{usual} (misses its booking of 8 Jan 2027)"
+  expect line_if_booked("Survey", "2027-01-02") == "{usual} (misses its booking of 2 Jan 2027)"
+}
+
+test "without a start date, bookings do nothing" (seed: u16) {
+  var project = booked_tangle(seed)
+  project.set_start_date(none)
+  expect scheduled(project) == scheduled(timed_tangle(seed))
+}
+
+test "a booking makes no schedule by itself" {
+  var project = with_days(dated_house(), [0, 0, 0, 0, 0])
+  project.set_booking(5, parse_start("2027-01-18"))
+  expect schedule_of(project, untangle(project)) is none
+}
+
+test "the longest project can be booked for the last day of the range" {
+  var project = longest()
+  project.set_start_date(parse_start("2000-01-01"))
+  project.set_booking(1, parse_start("2099-12-31"))
+  schedule = scheduled(project)
+  expect schedule.day(schedule.bars[0].first) == "31 Dec 2099"
+  expect schedule.day(schedule.finish) == "3 May 2406"
 }
