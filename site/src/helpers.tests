@@ -137,3 +137,15 @@ pub fn give_days(tab: BrowserTab, number: Int, days: Str) {
   tab.type("Days of task {number}", days)
   tab.press("enter")
 }
+
+// Opens a task's booking on the Schedule tab, whether or not it has one.
+pub fn open_booking(tab: BrowserTab, name: Str) {
+  tab.click("Schedule")
+  tab.click(css(".book[aria-label$=' {name}']"))
+}
+
+pub fn book(tab: BrowserTab, name: Str, date: Str) {
+  open_booking(tab, name)
+  tab.type("Booked date", date)
+  tab.click("Save")
+}

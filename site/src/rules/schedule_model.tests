@@ -32,7 +32,9 @@ fn booked_days(project: Project) -> Map<Int, Int> {
   for task in project.tasks {
     var date: Date = task.booking else continue
     while date.weekday() > 5 { date = date.plus_days(1) else panic("it's before 2101") }
-    if date >= start { booked[task.id] = start.through(date).count(it => it.weekday() <= 5) }
+    if date >= start {
+      booked[task.id] = start.through(date).count(it => it.weekday() <= 5)
+    }
   }
 
   booked

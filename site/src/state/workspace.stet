@@ -47,8 +47,10 @@ pub fn change(make_change: pure fn(edit Project), field: Field? = none) {
   save(it => it.change(if it == shown { order } else { untangle(it).order }, make_change), field)
 }
 
-// These two leave the last order as it is, since a search from a newer one might move rows.
+// These three leave the last order as it is, since a search from a newer one might move rows.
 pub fn set_days(id: Int, days: Days?) { save(it => it.set_days(id, days), none) }
+
+pub fn set_booking(id: Int, date: StartDate?) { save(it => it.set_booking(id, date), none) }
 
 pub fn set_start_date(date: StartDate?) { save(it => it.set_start_date(date), :start_date) }
 

@@ -24,7 +24,8 @@ pub view Help() {
       <li>
         <b>"See when you'll finish. "</b>
         "Enter each task's working days on the Tasks tab. The Schedule tab then shows when each can "
-        "start, and each assumption says what it would cost if it's wrong."
+        "start, and each assumption says what it would cost if it's wrong. With a start date, the "
+        "calendar button on a task's line books it for a date."
       </li>
     </ol>
     <h3>"Keys"</h3>

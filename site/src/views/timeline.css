@@ -35,6 +35,7 @@ ol, ul { padding: 0; list-style: none }
 }
 
 .timed.critical :is(.name, .remark) { color: var(--foreground); font-weight: 700 }
+.heading { display: flex; align-items: baseline }
 .loop-tag { white-space: nowrap }
 .checks { color: var(--backward-text) }
 

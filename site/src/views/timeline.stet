@@ -5,6 +5,7 @@ import ../rules/scale { Scale, scale_for }
 import ../rules/schedule { Bar, Schedule }
 import ../state/cursor
 import ../state/workspace
+import ./booking { BookingButton }
 import ./start_date { StartDateField }
 
 pub view Timeline() {
@@ -48,12 +49,17 @@ view Row(schedule: Schedule, scale: Scale, bar: Bar) {
     on.pointerenter={cursor.preview(own_cell)}
     on.pointerleave={cursor.leave(own_cell)}
   >
-    <p class="name">
-      <span>{task.name}</span>
-      if loop_at(workspace.plan, bar.place) is some(own) {
-        " " <span class="loop-tag" data-hue={own.hue()}>"Loop {own.letter()}"</span>
+    <div class="heading">
+      if workspace.project.start_date is not none {
+        <BookingButton key={task.id} task={task} booking={bar.booking}/>
       }
-    </p>
+      <p class="name">
+        <span>{task.name}</span>
+        if loop_at(workspace.plan, bar.place) is some(own) {
+          " " <span class="loop-tag" data-hue={own.hue()}>"Loop {own.letter()}"</span>
+        }
+      </p>
+    </div>
     <p class="when">"{schedule.span(bar)}, " <span class="remark">{bar.remark()}</span></p>
     <div
       class="track"

@@ -1,0 +1,79 @@
+// The button on a task's line that books it for a date, and the dialog that it opens.
+import icons { Icon }
+import widgets/dialog
+import ../rules/calendar { StartDate, parse_start }
+import ../rules/project { Task }
+import ../rules/schedule { Booking }
+import ../state/workspace
+
+pub view BookingButton(task: Task, booking: Booking) {
+  var is_open = false
+  is_booked = booking != :unbooked
+
+  <button
+    class="ghost icon small book"
+    class.met={booking == :met}
+    class.missed={booking is :missed(_)}
+    aria-label={if is_booked { "Change the booking of {task.name}" } else { "Book {task.name}" }}
+    data-tip={if is_booked { "Change or clear the booking" } else { "Book for a date" }}
+    on.click={@is_open = true}
+  >
+    match booking {
+      :unbooked => <Icon name={icons.calendar_plus}/>
+      :met => <Icon name={icons.calendar_check}/>
+      :missed(_) => <Icon name={icons.calendar_x}/>
+    }
+  </button>
+  if @is_open { <BookingDialog task={task} on.close={@is_open = false}/> }
+}
+
+// A date is typed a part at a time, so nothing is stored until it's saved. Otherwise a date that's
+// refused would leave a half-typed one behind, and the task's line would move while it's typed.
+view BookingDialog(task: Task, on.close) {
+  var text = task.booking.map(date => "{date}") else ""
+  var is_refused = false
+
+  fn store(booking: StartDate?) {
+    workspace.set_booking(task.id, booking)
+    on.close()
+  }
+
+  <dialog.Dialog class="booking" aria-label="Booking" on.close={on.close()}>
+    <form on.submit={if not is_out_of_range(@text) { store(parse_start(@text)) }}>
+      <h2>"Book {task.name}"</h2>
+      <label>
+        "Booked date"
+        <input
+          type="date"
+          min="2000-01-01"
+          max="2099-12-31"
+          autofocus
+          value={@text}
+          on.input={
+            @text = value
+
+            // A year that's half typed begins with 0.
+            @is_refused = is_out_of_range(value) and not value.starts_with("0")
+          }
+          on.invalid={
+            // The browser's own message is left for a date that's incomplete or impossible.
+            @is_refused = is_out_of_range(@text)
+            if @is_refused { event.prevent_default() }
+          }
+        />
+      </label>
+      if @is_refused {
+        <p role="alert">"The booked date must be from 2000 to 2099."</p>
+      }
+      <footer>
+        if task.booking is not none {
+          <button type="button" class="clear" on.click={store(none)}>"Clear booking"</button>
+        }
+        <button type="button" on.click={on.close()}>"Cancel"</button>
+        <button class="primary">"Save"</button>
+      </footer>
+    </form>
+  </dialog.Dialog>
+}
+
+fn is_out_of_range(text: Str) -> Bool { not text.is_empty() and parse_start(text) is none }
