@@ -1,6 +1,6 @@
-// What days do to the cards, the work order and the brief.
+// What days and bookings do to the cards, the work order and the brief.
 import test_tabs { BrowserTab, css, open_tab }
-import ./helpers { choose, click_link, give_days, open_project }
+import ./helpers { book, choose, click_link, give_days, move_down, open_booking, open_project }
 import ./rules/helpers as projects
 
 with test_tabs
@@ -219,11 +219,12 @@ test "days and the start date survive a reload and a project file, which is chec
   expect tab.has_text(css(".toast"), "or it's damaged.") and read_brief(tab) == dated
 }
 
-test "the grid's CSV file is the same with days and a start date" {
+test "the grid's CSV file is the same with days, a start date and a booking" {
   tab = open_house()
   for label in ["Download", "Just the grid (CSV)"] { tab.click(label) }
   enter_days(tab)
   start_on(tab, "2027-01-09")
+  book(tab, "Survey", "2027-01-18")
   for label in ["Download", "Just the grid (CSV)"] { tab.click(label) }
   expect tab.downloads()[1].body == tab.downloads()[0].body
 }
@@ -245,4 +246,136 @@ test "the printed brief ends with the schedule" {
   tab.set_printing(true)
   expect tab.texts(css(".brief h3")) == ["Assumptions", "Work order", "Schedule"]
   expect tab.is_visible("Permit: day 9 to day 12, critical") and not tab.is_visible("Copy as text")
+}
+
+fn open_dated_house() -> BrowserTab {
+  tab = open_house()
+  enter_days(tab)
+  start_on(tab, "2027-01-09")
+  tab
+}
+
+fn clear_booking(tab: BrowserTab, name: Str) {
+  open_booking(tab, name)
+  tab.click("Clear booking")
+}
+
+// A task's line in the brief, which the Schedule tab has to have too.
+fn line_of(tab: BrowserTab, name: Str) -> Text {
+  tab.click("Schedule")
+  at = tab.texts(css(".timed .name span:first-child")).find(name) else panic("there's no {name}")
+  line = "{name}: {tab.texts(css(".when"))[at]}"
+  expect read_brief(tab).schedule[at] == line
+  line
+}
+
+test "a booked task starts on its booked day, and its line ends by saying so" {
+  tab = open_dated_house()
+  book(tab, "Survey", "2027-01-18")
+  shown = read_brief(tab)
+  expect shown.summary.ends_with(" It finishes on 26 Jan 2027.")
+  expect shown.schedule == [
+    "Layout: 11 Jan 2027 to 13 Jan 2027, critical",
+    "Structure: 14 Jan 2027 to 20 Jan 2027, critical",
+    "Services: 14 Jan 2027 to 15 Jan 2027, 3 days spare",
+    "Survey: 18 Jan 2027 to 19 Jan 2027, 5 days spare (booked)",
+    "Permit: 21 Jan 2027 to 26 Jan 2027, critical",
+  ]
+
+  give_days(tab, 5, "")
+  expect line_of(tab, "Survey")
+    == "Survey: 18 Jan 2027 to 18 Jan 2027, 6 days spare (no estimate) (booked)"
+}
+
+test "a booking on a Saturday puts the finish off from the Monday, until it's cleared" {
+  tab = open_dated_house()
+  before = read_brief(tab)
+  book(tab, "Permit", "2027-02-06")
+  shown = read_brief(tab)
+  expect shown.summary.ends_with(" It finishes on 11 Feb 2027.")
+  expect shown.schedule == [
+    "Layout: 11 Jan 2027 to 13 Jan 2027, 12 days spare",
+    "Survey: 11 Jan 2027 to 12 Jan 2027, 22 days spare",
+    "Structure: 14 Jan 2027 to 20 Jan 2027, 12 days spare",
+    "Services: 14 Jan 2027 to 15 Jan 2027, 15 days spare",
+    "Permit: 8 Feb 2027 to 11 Feb 2027, critical (booked)",
+  ]
+
+  expect risks(tab).map(risk => risk.ends_with(", and 0 days of delay.")) == [true, true]
+  clear_booking(tab, "Permit")
+  expect read_brief(tab) == before
+}
+
+test "what waits for a booked task follows it, and so does what each assumption risks" {
+  tab = open_dated_house()
+  book(tab, "Structure", "2027-01-18")
+  expect line_of(tab, "Structure") == "Structure: 18 Jan 2027 to 22 Jan 2027, critical (booked)"
+  expect line_of(tab, "Layout") == "Layout: 11 Jan 2027 to 13 Jan 2027, 2 days spare"
+  expect line_of(tab, "Permit") == "Permit: 25 Jan 2027 to 28 Jan 2027, critical"
+  expect risks(tab) == [
+    "Needed on 11 Jan 2027, and checked after 22 Jan 2027. If it's wrong, revisit Layout, Structure, Services. That's up to 10 days of work, and 8 days of delay.",
+    "Needed on 11 Jan 2027, and checked after 15 Jan 2027. If it's wrong, revisit Layout, Services. That's up to 5 days of work, and 3 days of delay.",
+  ]
+}
+
+test "a booking before day 1 is missed, and with no start date it's kept but does nothing" {
+  tab = open_dated_house()
+  book(tab, "Survey", "2027-01-18")
+  booked = read_brief(tab)
+  start_on(tab, "2027-01-25")
+  expect line_of(tab, "Survey")
+    == "Survey: 25 Jan 2027 to 26 Jan 2027, 10 days spare (misses its booking of 18 Jan 2027)"
+  start_on(tab, "")
+  expect line_of(tab, "Survey") == "Survey: day 1 to day 2, 10 days spare"
+  expect not read_brief(tab).whole.contains("book")
+  start_on(tab, "2027-01-09")
+  expect read_brief(tab) == booked and booked.whole.contains("book")
+}
+
+test "with no schedule, a booking is kept but isn't mentioned" {
+  tab = open_house()
+  untimed = read_brief(tab)
+  enter_days(tab)
+  start_on(tab, "2027-01-09")
+  book(tab, "Survey", "2027-01-18")
+  booked = read_brief(tab)
+  for number in 1..=5 { give_days(tab, number, "") }
+  expect read_brief(tab) == untimed
+  enter_days(tab)
+  expect read_brief(tab) == booked
+}
+
+test "a booking survives a reload, a project file, which is checked, and Undo" {
+  tab = open_dated_house()
+  unbooked = read_brief(tab)
+  book(tab, "Survey", "2027-01-18")
+  booked = read_brief(tab)
+  tab.reload()
+  expect read_brief(tab) == booked and booked != unbooked
+
+  for label in ["Download", "Whole project (JSON)", "New", "Blank project", "Replace"] {
+    tab.click(label)
+  }
+
+  file = tab.downloads()[0].text()
+  choose(tab, "house.json", file.bytes)
+  expect read_brief(tab) == booked
+
+  clear_booking(tab, "Survey")
+  expect read_brief(tab) == unbooked
+  tab.click("Undo")
+  expect read_brief(tab) == booked
+
+  choose(tab, "bad.json", file.replace("2027-01-18", "2100-01-18").bytes)
+  expect tab.has_text(css(".toast"), "or it's damaged.") and read_brief(tab) == booked
+}
+
+test "a booking stays with its task when that's renamed and moved" {
+  tab = open_dated_house()
+  book(tab, "Permit", "2027-02-06")
+  tab.click("Tasks")
+  tab.type("Name of task 4", "Consent")
+  move_down(tab, 3)
+  expect tab.value("Name of task 5") == "Consent"
+  expect line_of(tab, "Consent") == "Consent: 8 Feb 2027 to 11 Feb 2027, critical (booked)"
 }

@@ -119,3 +119,19 @@ test "if another tab removes the task, its date doesn't go to the one that takes
   second.click("Remove Survey")
   expect not first.is_visible("Booked date")
 }
+
+test "the last date of the range needs no sideways scrolling, even on a phone" {
+  tab = open_booked()
+  book(tab, "Permit", "2000-01-01")
+  book(tab, "Survey", "2099-12-31")
+  expect tab.texts(css(".finish")) == ["It finishes on 1 Jan 2100."]
+  for width in [320, 390, 960, 1440] {
+    tab.resize(width, 740)
+    expect not tab.overflows_horizontally(css("html, .panel-body, .timed, .scale span"))
+    open_booking(tab, "Survey")
+    box = tab.bounding_box(css(".booking"))
+    expect box.x >= 0.0 and box.x + box.width <= F64(width)
+    expect not tab.overflows_horizontally(css(".booking"))
+    tab.click("Cancel")
+  }
+}
