@@ -19,8 +19,23 @@ pub fn date_of(start: StartDate, day: Int) -> Date {
   start.plus_days(offset) else panic("a million working days take under 4,000 years")
 }
 
+// The day number of the date, or of the Monday after if it's on a weekend.
+pub spec fn booked_day(date: Date) -> Int {
+  date.day_number() + match date.weekday() {
+    6 => 2
+    7 => 1
+    else => 0
+  }
+}
+
 // The number of the date's working day, or the Monday after's. It's under 1 if that's before day 1.
 pub fn day_of(start: StartDate, date: StartDate) -> Int {
+  claim if result >= 1 {
+    date_of(start, result).day_number() == booked_day(date)
+  } else {
+    booked_day(date) < date_of(start, 1).day_number()
+  }
+
   weeks = (date.monday().day_number() - start.monday().day_number()) / 7
   weeks * 5 + min(date.weekday() - 1, 5) - min(start.weekday() - 1, 5) + 1
 }

@@ -1,5 +1,5 @@
 // When each task runs, in working days that count from 1. Tasks are known by their places.
-import ./calendar { StartDate, date_of, date_text, day_of }
+import ./calendar { StartDate, booked_day, date_of, date_text, day_of }
 import ./marks { Mark, follows }
 import ./outline { groups_are_apart }
 import ./plan { Plan }
@@ -23,6 +23,8 @@ pub fn Bar.is_critical(self) -> Bool { @spare == 0 }
 
 // Such as "critical", or "1 day spare (no estimate) (booked)".
 pub fn Bar.remark(self) -> Text {
+  claim result.ends_with("(booked)") == (@booking == :met)
+
   spare = if @is_critical() { "critical" } else { "{count_days(@spare)} spare" }
   remark = if @has_estimate { spare } else { "{spare} (no estimate)" }
   match @booking {
@@ -81,6 +83,18 @@ pub fn schedule_of(project: Project, plan: Plan) -> Schedule? {
     }
   }
 
+  // Nor before its booked day. It meets its booking if it starts on that day, and otherwise misses
+  // it. Without a start date, it has none.
+  claim if result is some(it) {
+    it.start_date == project.start_date and every place, bar in it.bars {
+      match (project.start_date, project.tasks[plan.order[place]].booking) {
+        (some(start), some(date)) => bar.first >= day_of(start, date)
+          and bar.booking == if bar.first == day_of(start, date) { :met } else { :missed(date) }
+        else => bar.booking == :unbooked
+      }
+    }
+  }
+
   // Nor does it start later than it has to, unless that's its booked day.
   claim if result is some(it) {
     every bar in it.bars {
@@ -121,6 +135,10 @@ pub fn schedule_of(project: Project, plan: Plan) -> Schedule? {
   lasts = List.filled_by(days.size, place => firsts[place] + days[place] - 1)
   finish = lasts.max() else panic("some task has days")
   deadlines = deadlines_of(waits, days, finish)
+  prove every place in 0..days.size { lasts[place] <= deadlines[place] } by {
+    ends_in_time(waits, days, lasts, finish, deadlines, place)
+  }
+
   bars = List.filled_by(days.size, place => Bar {
     place,
     first: firsts[place],
@@ -153,6 +171,28 @@ pub proof fn results_come_first(
   ) else return
   prove waits_for(plan, later, link.column)
   results_come_first(project, plan, schedule, link.column, earlier)
+}
+
+// The client is never told that a task is booked unless the calendar has it start on its booked
+// day.
+pub proof fn booked_tasks_start_as_booked(
+  project: Project,
+  plan: Plan,
+  schedule: Schedule,
+  place: Size,
+) {
+  require plan.order.size == project.size() and every task in plan.order { task < project.size() }
+  require schedule_of(project, plan) == schedule and place < plan.order.size
+
+  bar = schedule.bars[place]
+  claim if bar.remark() returns remark {
+    if remark.ends_with("(booked)") {
+      match (schedule.start_date, project.tasks[plan.order[place]].booking) {
+        (some(start), some(date)) => date_of(start, bar.first).day_number() == booked_day(date)
+        else => false
+      }
+    }
+  }
 }
 
 // The bars by first day, and then in working order.
@@ -282,4 +322,34 @@ fn deadlines_of(waits: Relation, days: [Int], finish: Int) -> List<Int> {
   }
 
   deadlines
+}
+
+// No task ends after its deadline, since none that waits for it does.
+proof fn ends_in_time(
+  waits: Relation,
+  days: [Int],
+  lasts: [Int],
+  finish: Int,
+  deadlines: [Int],
+  place: Size,
+) {
+  require waits.size() == days.size == lasts.size == deadlines.size and place < days.size
+  require every at, last in lasts {
+    last <= finish and every other in 0..at {
+      if waits.has(at, other) { lasts[other] <= last - days[at] }
+    }
+  }
+
+  require every at, deadline in deadlines {
+    deadline == finish or any other in at + 1..days.size {
+      waits.has(other, at) and deadline == deadlines[other] - days[other]
+    }
+  }
+
+  claim lasts[place] <= deadlines[place]
+  decreases days.size - place
+
+  prove every later in place + 1..days.size { lasts[later] <= deadlines[later] } by {
+    ends_in_time(waits, days, lasts, finish, deadlines, later)
+  }
 }
