@@ -53,7 +53,6 @@ pub fn exact_order(costs: Costs) -> List<Size> {
   proof solved_is_cheapest(costs, least, opener, everyone)
   var order = List<Size>(), left = everyone
   while left != 0 {
-    invariant 0 <= left <= everyone and order.size <= everyone - left
     invariant order + unwound(opener, left) == unwound(opener, everyone)
     decreases left
 

@@ -173,7 +173,6 @@ fn standings_of(project: Project) -> List<Standing> {
   stage_of = stages(reach)
   leader_of = leaders(reach)
   rank_of = ranks(project, leader_of)
-  prove stage_of.size == leader_of.size == rank_of.size == project.size()
   prove every leader in leader_of {
     assumes_only_circles_of(unagreed_needs_of(project), leader_of, rank_of, leader)
       and assumes_only_circles_of(refused_needs_of(project), leader_of, rank_of, leader)

@@ -93,6 +93,7 @@ fn spared(
   claim assumes_only_on_circles(unagreed, result) and assumes_only_on_circles(refused, result)
 
   loop {
+    // Each round keeps the order tight, and can only improve on the one that was given.
     invariant is_tight(costs, order) and is_improved(costs, order, old order)
     decreases cost_of(costs, order)
 

@@ -146,6 +146,8 @@ proof fn unwound_costs_least(costs: Costs, least: [Int], opener: [Size], set: In
   without_task(costs.size(), set, opener[set])
   rest = set - (1 << opener[set])
   unwound_costs_least(costs, least, opener, rest)
+
+  // The whole order costs what its opener does, plus what the rest do.
   cost_of_opening(costs, set, opener[set], unwound(opener, rest))
 }
 
