@@ -1,6 +1,6 @@
 // A click or a touch changes only the links that it was aimed at.
 import test_tabs { BrowserTab, css, open_tab, wait }
-import ./helpers { book, drawn_links, open_booking, open_project, saved_project }
+import ./helpers { book, click_cell, drawn_links, open_booking, open_project, saved_project }
 import ./rules/helpers as projects
 
 with test_tabs
@@ -46,4 +46,99 @@ test "a double click on a notice's × paints nothing" {
   }
 
   expect tab.count(css(".toast")) == 0 and saved_project(tab) == project
+}
+
+// A blank grid that fills a narrow window, so that whatever opens lies over it.
+fn open_wide_grid() -> BrowserTab {
+  var project = projects.with_days(projects.tangle(30, 0, 0), [1])
+  project.set_start_date(projects.dated_house().start_date)
+  tab = open_project(project, is_untangled: false)
+  tab.resize(800, 900)
+  tab
+}
+
+fn middle_of(tab: BrowserTab, target: Str) -> (F64, F64) {
+  box = tab.bounding_box(target)
+  (box.x + box.width / 2.0, box.y + box.height / 2.0)
+}
+
+// Clicks or taps a point of the window, which has to show this target.
+fn press_at(tab: BrowserTab, target: Str, point: (F64, F64), is_touch: Bool) {
+  box = tab.bounding_box(target)
+  if is_touch {
+    tab.finger_down(target, point.0 - box.x, point.1 - box.y)
+    tab.finger_up()
+  } else {
+    tab.point_at(target, point.0 - box.x, point.1 - box.y)
+    click_here(tab)
+  }
+}
+
+type Cover = booking | question | help | menu | notice
+
+// Opens something over the grid, and returns the target that closes it.
+fn open_cover(tab: BrowserTab, cover: Cover) -> Text {
+  match cover {
+    :booking => {
+      open_booking(tab, "Task 1")
+      tab.scroll_by(css(".booking"), 0.0, -5000.0)
+      "Save"
+    }
+    :question => {
+      for label in ["New", "Blank project"] { tab.click(label) }
+      "Cancel"
+    }
+    :help => {
+      tab.click("How it works")
+      "Close"
+    }
+    :menu => {
+      tab.click("Download")
+      css(".floating-backdrop")
+    }
+    :notice => {
+      for label in ["Tasks", "Remove Task 30"] { tab.click(label) }
+      tab.scroll_by(css(".toast"), 0.0, -5000.0)
+      css(".toast button")
+    }
+  }
+}
+
+test "whatever a press closes, a second one there paints nothing until half a second is up" {
+  set_time_limit(240s)
+  (cover, is_touch) = (each(Cover.all), each(false, true))
+  tab = open_wide_grid()
+  closer = open_cover(tab, cover)
+  wait(1s)
+  (x, y) = middle_of(tab, closer)
+  press_at(tab, closer, (x, y), is_touch)
+  project = saved_project(tab)
+
+  // A hand doesn't come down twice on the same pixel.
+  for (gap, links) in [(30ms, 0), (400ms, 0), (120ms, 1)] {
+    wait(gap)
+    press_at(tab, css(".board"), (x + 9.0, y - 9.0), is_touch)
+    expect saved_project(tab).links.size == project.links.size + links
+  }
+}
+
+test "nor does one that follows a choice in one of the browser's own pickers" {
+  tab = open_project(projects.tangle(4, 0, 0), is_untangled: false)
+  tab.add_file("empty.csv", "text/csv", [])
+  tab.type(css("input[type=file]"), "empty.csv")
+  click_cell(tab, 1, 0)
+  expect drawn_links(tab) == []
+  click_cell(tab, 1, 0)
+  expect drawn_links(tab) == ["Task 2 < Task 1"]
+}
+
+test "quick clicks in the grid count, and so does one just after a brush, a name or a typed date" {
+  tab = open_project(projects.tangle(4, 0, 0), is_untangled: false)
+  tab.click("Schedule")
+  tab.type("Start date", "2027-01-09")
+  tab.click("Strong")
+  click_cell(tab, 1, 0)
+  tab.click("Rename Task 3")
+  for column in [0, 1, 3, 3] { click_cell(tab, 2, column) }
+  expect drawn_links(tab, ".strong") == ["Task 2 < Task 1", "Task 3 < Task 1", "Task 3 < Task 2"]
 }
