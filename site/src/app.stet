@@ -3,6 +3,7 @@ import widgets/shortcuts
 import widgets/toasts
 import widgets/tooltips
 import ./views/panel { Panel }
+import ./state/aim
 import ./state/commands
 import ./state/workspace
 import ./views/caption { Caption }
@@ -16,6 +17,7 @@ view Page() {
 
   <div
     class="app"
+    on.mount={aim.watch()}
     on.keydown={if @listener.press(event, commands.commands) is some(id) { commands.run(id) }}
     on.focusin={workspace.end_step()}
   >

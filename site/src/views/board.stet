@@ -4,6 +4,7 @@ import ../rules/marks { Mark }
 import ../rules/outline { loop_at, loops_of }
 import ../rules/project { Cell }
 import ../rules/spots { Spot }
+import ../state/aim
 import ../state/cursor
 import ../state/painting
 import ../state/workspace
@@ -53,7 +54,7 @@ fn press(event: KeyEvent) {
 fn press_pointer(event: PointerEvent) {
   if event.button != 0 { return }
   cursor.point_at(workspace.cell_at(spot_under(event)))
-  painting.begin_stroke(event.id, spot_under(event))
+  if not aim.is_stray(event) { painting.begin_stroke(event.id, spot_under(event)) }
 }
 
 fn move_pointer(event: PointerEvent) {
