@@ -1,6 +1,8 @@
 // A click or a touch changes only the links that it was aimed at.
 import test_tabs { BrowserTab, css, open_tab, wait }
-import ./helpers { book, click_cell, drawn_links, open_booking, open_project, saved_project }
+import ./helpers {
+  book, click_cell, drawn_links, open_booking, open_project, point_of, rows, saved_project,
+}
 import ./rules/helpers as projects
 
 with test_tabs
@@ -141,4 +143,41 @@ test "quick clicks in the grid count, and so does one just after a brush, a name
   tab.click("Rename Task 3")
   for column in [0, 1, 3, 3] { click_cell(tab, 2, column) }
   expect drawn_links(tab, ".strong") == ["Task 2 < Task 1", "Task 3 < Task 1", "Task 3 < Task 2"]
+}
+
+// A test's finger can't leave the page coasting, so this touches it just after it has moved.
+test "a touch that stops a flick of the library paints nothing, but a tap a second later does" {
+  tab = open_tab("/")
+  tab.resize(390, 844)
+  (links, board) = (drawn_links(tab), tab.bounding_box(css(".board")))
+  tab.finger_down(css(".board"), 250.0 - board.x, 600.0 - board.y)
+  tab.finger_move(css(".board"), 250.0 - board.x, 450.0 - board.y)
+  tab.finger_up()
+  wait(each(50ms, 100ms))
+  press_at(tab, css(".board"), (250.0, 200.0), true)
+  expect drawn_links(tab) == links and tab.is_disabled("Undo")
+
+  press_at(tab, css(".board"), (250.0, 200.0), true)
+  expect drawn_links(tab) != links
+}
+
+test "a tap that slips across a line paints only where it landed, but a mouse's drag paints both" {
+  tab = open_project(projects.dated_house())
+  tab.resize(390, 844)
+  links = drawn_links(tab)
+  row = rows(tab).find("Survey") else panic("it's in the house")
+  (left, y) = point_of(tab, row, 0)
+  (right, _) = point_of(tab, row, 1)
+  tab.finger_down(css(".board"), (left + right) / 2.0 - 1.0, y)
+  tab.finger_move(css(".board"), (left + right) / 2.0 + 1.0, y)
+  tab.finger_up()
+  expect drawn_links(tab) == (links + ["Survey < Layout"]).sorted()
+
+  tab.click("Undo")
+  wait(1s)
+  tab.point_at(css(".board"), left, y)
+  tab.pointer_down()
+  tab.point_at(css(".board"), right, y)
+  tab.pointer_up()
+  expect drawn_links(tab) == (links + ["Survey < Layout", "Survey < Structure"]).sorted()
 }
