@@ -1,5 +1,5 @@
 // A click or a touch changes only the links that it was aimed at.
-import test_tabs { BrowserTab, css, open_tab, wait }
+import test_tabs { BrowserTab, becomes_true, css, open_tab, wait }
 import ./helpers {
   book, click_cell, drawn_links, open_booking, open_project, point_of, rows, saved_project,
 }
@@ -180,4 +180,53 @@ test "a tap that slips across a line paints only where it landed, but a mouse's 
   tab.point_at(css(".board"), right, y)
   tab.pointer_up()
   expect drawn_links(tab) == (links + ["Survey < Layout", "Survey < Structure"]).sorted()
+}
+
+test "however the page or the grid was scrolled, a touch paints only once it has been still" {
+  set_time_limit(240s)
+  (is_wheel, (width, height), (right, down)) =
+    (each(false, true), each((390, 844), (1280, 800)), each((0.0, 90.0), (90.0, 0.0)))
+
+  // On the phone, this grid scrolls sideways and the page scrolls down.
+  tab = open_project(projects.tangle(if width == 390 { 20 } else { 40 }, 0, 0), is_untangled: false)
+  tab.resize(width, height)
+  before = tab.bounding_box(css(".board"))
+  if is_wheel {
+    tab.scroll_by(css(".sheet"), right, down)
+  } else {
+    tab.finger_down(css(".sheet"), 330.0, 300.0)
+    tab.finger_move(css(".sheet"), 330.0 - right, 300.0 - down)
+    tab.finger_up()
+  }
+
+  expect becomes_true(1s, () => tab.bounding_box(css(".board")) != before)
+  for (gap, links) in [(0ms, 0), (150ms, 0), (250ms, 1)] {
+    wait(gap)
+    press_at(tab, css(".sheet"), (200.0, 550.0), true)
+    expect saved_project(tab).links.size == links
+  }
+}
+
+test "whichever way a click or a tap slips, it paints or clears just the cell where it landed" {
+  set_time_limit(120s)
+  (is_touch, slip) = each((false, 3.0), (true, 8.0))
+  tab = open_project(projects.tangle(5, 0, 0), is_untangled: false)
+  (x, y) = point_of(tab, 3, 1)
+  to_edge = point_of(tab, 0, 0).0 - 1.0
+  for turn, (right, down) in [(1.0, 0.0), (-1.0, 0.0), (0.0, 1.0), (0.0, -1.0), (-1.0, 1.0)] {
+    from = (x + right * to_edge, y + down * to_edge)
+    to = (from.0 + right * slip, from.1 + down * slip)
+    if is_touch {
+      tab.finger_down(css(".board"), from.0, from.1)
+      tab.finger_move(css(".board"), to.0, to.1)
+      tab.finger_up()
+    } else {
+      tab.point_at(css(".board"), from.0, from.1)
+      tab.pointer_down()
+      tab.point_at(css(".board"), to.0, to.1)
+      tab.pointer_up()
+    }
+
+    expect drawn_links(tab) == if turn % 2 == 0 { ["Task 4 < Task 2"] } else { [] }
+  }
 }
