@@ -21,7 +21,7 @@ pub view Board() {
     on.pointerleave={if not event.touch { cursor.point_at(none) }}
     on.pointerdown={press_pointer(event)}
     on.pointermove={move_pointer(event)}
-    on.pointerup={painting.end_stroke(event.id)}
+    on.pointerup={release_pointer(event)}
     on.pointercancel={painting.cancel_stroke()}
   >
     if workspace.is_untangled { <Boxes/> }
@@ -54,12 +54,26 @@ fn press(event: KeyEvent) {
 fn press_pointer(event: PointerEvent) {
   if event.button != 0 { return }
   cursor.point_at(workspace.cell_at(spot_under(event)))
+  aim.note_landing(event)
   if not aim.is_stray(event) { painting.begin_stroke(event.id, spot_under(event)) }
 }
 
 fn move_pointer(event: PointerEvent) {
+  // A finger paints only where it landed, since one that's dragged scrolls.
+  if event.touch { return }
   cursor.point_at(workspace.cell_at(spot_under(event)))
+  if not aim.is_dragged(event) { return }
   painting.extend_stroke(event.id, spot_under(event), spot => is_in_sight(event, spot))
+}
+
+fn release_pointer(event: PointerEvent) {
+  // A busy page may hear of a flick only as a touch that ends far from where it began.
+  if event.touch and aim.is_dragged(event) {
+    aim.note_scroll()
+    painting.cancel_stroke()
+  } else {
+    painting.end_stroke(event.id)
+  }
 }
 
 // Whether the middle of a spot shows, and isn't scrolled away or behind the names.

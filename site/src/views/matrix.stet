@@ -2,13 +2,14 @@
 // its tasks, so that it slides to its new place when the order changes.
 import icons { Icon }
 import ../rules/outline { stages_of }
+import ../state/aim
 import ../state/cursor
 import ../state/panel_tabs
 import ../state/workspace
 import ./board { Board }
 
 pub view Matrix() {
-  <div class="sheet">
+  <div class="sheet" on.scroll={aim.note_scroll()}>
     if workspace.project.size() == 0 {
       <NoTasks/>
     } else {
