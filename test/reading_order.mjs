@@ -15,6 +15,20 @@ function house(loop) {
   }
 }
 
+// Letters and digits that run right to left, each direction control, and plain text to mix them with.
+const oddities = [
+  ..."אعހߊ𞤀𐤀יִﻉ٣۴a7(),.:→", ..."\u200e\u200f\u061c\u202a\u202b\u202c\u202d\u202e\u2066\u2067\u2068\u2069",
+]
+const gaps = [..." \t\n\r\v\f\x1c\x1d\x1e\x1f\x85\u2028\u2029"]
+
+// Each name has a sign of its own, which has no direction, so that it can be found.
+function drawNames(seed) {
+  let state = seed * 7919
+  const below = limit => (state = state * 48271 % 2147483647) % limit
+  const some = choices => Array.from({ length: below(4) }, () => choices[below(choices.length)]).join("")
+  return [..."#%&"].map(sign => [some(oddities), some([...oddities, ...gaps]), some(oddities)].join(sign))
+}
+
 // This runs in the page. It takes each name as one piece, and each other letter as one. It returns
 // how many names it found, and the text of each block in which a piece lies left of an earlier one.
 function measure(selector, names) {
@@ -26,7 +40,10 @@ function measure(selector, names) {
     blocks.set(block, [...(blocks.get(block) ?? []), node])
   }
 
-  const name = names.map(it => RegExp.escape(it)).join("|")
+  // A line break may be shown as a space.
+  const name = names
+    .map(it => it.split(/[\s\x1c-\x1e\x85]/).map(RegExp.escape).join("[\\s\x1c-\x1e\x85]"))
+    .join("|")
   const misplaced = []
   let found = 0
   for (const [block, nodes] of blocks) {
@@ -49,7 +66,7 @@ function measure(selector, names) {
   return { found, misplaced: [...new Set(misplaced)].map(block => block.textContent) }
 }
 
-// This runs in the page too. It lays the copied text out as a left-to-right text field does.
+// These three run in the page too. This one lays the copied text out as a left-to-right field does.
 async function pasteBrief() {
   const text = await new Promise(resolve => {
     navigator.clipboard.writeText = async text => resolve(text)
@@ -60,6 +77,18 @@ async function pasteBrief() {
   field.dir = "ltr"
   field.append(...text.split(/(?<=\n)/).map(textContent =>
     Object.assign(document.createElement("div"), { textContent })))
+}
+
+function openFile(name, text) {
+  const transfer = new DataTransfer()
+  transfer.items.add(new File([text], name))
+  const field = document.querySelector("input[type=file]")
+  field.files = transfer.files
+  field.dispatchEvent(new Event("change", { bubbles: true }))
+}
+
+function pressInGrid(key) {
+  document.querySelector(".board").dispatchEvent(new KeyboardEvent("keydown", { key, bubbles: true }))
 }
 
 await withPage(async page => {
@@ -77,6 +106,19 @@ await withPage(async page => {
     await page.run(text => localStorage.setItem("project", text), JSON.stringify(house(names)))
     await page.visit()
     await expectInOrder("aside", 10)
+    await expectInOrder(".row-names", 3)
+    for (const [key, found] of [["ArrowDown", 1], ["ArrowDown", 2]]) {
+      await page.run(pressInGrid, key)
+      await expectInOrder(".caption", found)
+    }
+
+    await click("[role=tab]:nth-child(2)", ".work-order")
+    await expectInOrder("aside", 7)
+    await click("[role=tab]:nth-child(3)", ".chart")
+    await expectInOrder("aside", 5)
+    await click(".book", ".booking")
+    await expectInOrder(".booking", 1)
+    await click(".booking footer button", "body:not(:has(.booking))")
 
     await click("[aria-label='Brief for the client']", ".brief")
     for (const media of ["print", "screen"]) {
@@ -86,11 +128,30 @@ await withPage(async page => {
 
     await page.run(pasteBrief)
     await expectInOrder("pre", 16)
+
+    await page.visit()
+    await click("[aria-label^=Can]", ".toast")
+    await expectInOrder("aside", 10)
+    await click("[role=tab]:nth-child(4)", ".task")
+    await click(".task button", ".toast + .toast")
+    await expectInOrder(".toasts", 3)
+
+    // Each of these files is refused, with a message that quotes its name and some of its cells.
+    const [a, b] = names.map(name => `"${name}"`)
+    const files = [[`,${a},A\n${a},,${b}\nA`, 3], [`,${a}\n${a},,1`, 2], [`,A,${a}\nA`, 2], [`,A\n${a}`, 2]]
+    for (const [text, found] of files) {
+      await page.visit()
+      await page.run(openFile, names[2], text)
+      await page.waitFor(".toast")
+      await expectInOrder(".toasts", found)
+    }
   }
 
+  await page.send("Emulation.setDeviceMetricsOverride", { width: 1440, height: 900, deviceScaleFactor: 1, mobile: false })
   await page.visit()
   await check(["Layout", "Structure", "Services"])
   await check(["תכנון", "שלד", "מערכות"])
   await check(["تخطيط", "هيكل", "خدمات"])
   await check(["Layout", "שלד", "מערכות"])
+  for (let seed = 1; seed <= 12; seed++) await check(drawNames(seed))
 })
