@@ -52,3 +52,18 @@ test "the grid, the task list and the files have the names as they were typed" {
   tab.click("Just the grid (CSV)")
   expect tab.downloads()[0].text().contains("Sketch,Review,Plan,Review\r\n")
 }
+
+test "a name that runs right to left is copied between marks, and saved and downloaded without" {
+  var project = projects.dated_house()
+  project.rename_task(2, "שלד")
+  tab = open_project(project)
+  tab.click("Brief for the client")
+  tab.click("Copy as text")
+  expect (tab.copied() else "").contains("\n- Layout → \u{2068}שלד\u{2069} → Services\n")
+  for label in ["Close", "Download", "Whole project (JSON)", "Download", "Just the grid (CSV)"] {
+    tab.click(label)
+  }
+
+  expect tab.downloads()[0].text().contains(`"name":"שלד"`) and saved_project(tab) == project
+  expect tab.downloads()[1].text().contains("Sketch,Layout,שלד,Services,")
+}

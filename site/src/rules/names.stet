@@ -1,5 +1,6 @@
 // What the cards, the work order and the brief call each task, so that no two can be confused.
 import unicode
+import ./direction { isolated }
 import ./project { Project, Task }
 import ./sequence { indexes }
 
@@ -28,20 +29,20 @@ pub fn names_of(project: Project) -> Names {
   // Each task keeps its own name, and gets no number but its own.
   claim result.tasks.size == project.size() and every index, task in project.tasks {
     named = result.tasks[index]
-    named.id == task.id
-      and (named.name == task.label() or named.name == "{task.label()} ({index + 1})")
+    own = isolated(task.label())
+    named.id == task.id and (named.name == own or named.name == "{own} ({index + 1})")
   }
 
   // Tasks with the same name are all numbered, and not just the later ones.
   claim every a, first in project.tasks {
     every b, second in project.tasks {
       if a != b and first.label() == second.label() {
-        result.tasks[a].name == "{first.label()} ({a + 1})"
+        result.tasks[a].name == "{isolated(first.label())} ({a + 1})"
       }
     }
   }
 
-  labels = project.tasks.map(task => task.label())
+  labels = project.tasks.map(task => isolated(task.label()))
   looks = labels.map(label => look_of(label))
   is_shared = looks.map(look => looks.count(other => other == look) > 1)
   numbered = List.filled_by(labels.size, index => "{labels[index]} ({index + 1})")

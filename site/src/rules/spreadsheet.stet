@@ -1,6 +1,7 @@
 // A project's grid as a CSV file. It has the names and the strengths, but not the assumptions.
 import csv
 import unicode
+import ./direction { isolated }
 import ./project { Project, Strength, max_tasks }
 
 // Why a file can't be opened, in a sentence for the person who chose it.
@@ -65,13 +66,13 @@ fn check_headings(headings: [Text], names: [Text]) {
     heading = headings.get(column) else ""
     name = names.get(column) else {
       if heading == "" { continue }
-      fail Unreadable { reason: "The column “{heading}” has no row." }
+      fail Unreadable { reason: "The column “{isolated(heading)}” has no row." }
     }
 
     if unicode.name_key(heading) != unicode.name_key(name)
         and not is_number_of(heading, column, names) {
       fail Unreadable {
-        reason: "The columns have to be in the same order as the rows, so column {column + 2} should be “{name}”.",
+        reason: "The columns have to be in the same order as the rows, so column {column + 2} should be “{isolated(name)}”.",
       }
     }
   }
@@ -91,7 +92,7 @@ fn own_number(name: Str) -> Int? {
 }
 
 fn read_links(edit project: Project, task: Size, cells: [Text]) {
-  name = project.tasks[task].label()
+  name = isolated(project.tasks[task].label())
   for source, cell in cells {
     // People often put a number or a dash on the diagonal.
     if source == task or cell is "" | "0" { continue }
@@ -100,7 +101,7 @@ fn read_links(edit project: Project, task: Size, cells: [Text]) {
     }
 
     strength = strength_of(cell.lower_ascii()) else fail Unreadable {
-      reason: "The row “{name}” has “{cell}”, but a link has to be 1, 2, 3 or x.",
+      reason: "The row “{name}” has “{isolated(cell)}”, but a link has to be 1, 2, 3 or x.",
     }
 
     project.paint(project.cell(task, source), strength)

@@ -3,6 +3,7 @@ import browser
 import json
 import widgets/dialog
 import widgets/toasts
+import ../rules/direction { isolated }
 import ../rules/examples { Example }
 import ../rules/project { Project }
 import ../rules/spreadsheet { Unreadable }
@@ -32,7 +33,8 @@ pub action open(file: File) {
   queue if running
 
   project = await read(file) catch error {
-    toasts.show("{Files.name(file)} wasn't opened. {error.reason}", kind: :error, duration: 15s)
+    name = isolated(Files.name(file))
+    toasts.show("{name} wasn't opened. {error.reason}", kind: :error, duration: 15s)
     return
   }
 

@@ -1,4 +1,5 @@
 // The line under the grid, which says in words what the cell under the cursor means.
+import ../rules/direction { isolated }
 import ../rules/outline { loop_at }
 import ../rules/project { Cell }
 import ../state/cursor
@@ -28,7 +29,7 @@ view AboutTask(id: Int) {
   needed = workspace.project.links.count((cell, _) => cell.task == id)
   fed = workspace.project.links.count((cell, _) => cell.source == id)
 
-  <b>{workspace.project.name_of(id)}</b>
+  <b>{isolated(workspace.project.name_of(id))}</b>
   " needs {needed.with_noun("task", "tasks")}, and feeds {fed}."
   if loop_at(workspace.plan, place) is some(own) { " It's in loop {own.letter()}." }
 }
@@ -36,9 +37,9 @@ view AboutTask(id: Int) {
 view AboutLink(cell: Cell) {
   mark = workspace.shown_marks.first_where(it => it.cell == cell)
 
-  <b>{workspace.project.name_of(cell.task)}</b>
+  <b>{isolated(workspace.project.name_of(cell.task))}</b>
   if mark is none { " has no link to " } else { " needs " }
-  <b>{workspace.project.name_of(cell.source)}</b>
+  <b>{isolated(workspace.project.name_of(cell.source))}</b>
   "."
   if mark is some(found) {
     direction = if found.is_backward() { "points backward" } else { "flows forward" }

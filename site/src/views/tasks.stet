@@ -3,6 +3,7 @@ import icons { Icon }
 import unicode
 import extra/sortable { Sortable }
 import widgets/toasts
+import ../rules/direction { isolated }
 import ../rules/project { Days, Task, max_days, max_tasks }
 import ../state/panel_tabs
 import ../state/workspace
@@ -126,5 +127,5 @@ fn parse_days(text: Str) -> Days? { Days.of(try unicode.trim(text).bytes.parse_d
 
 fn remove(take task: Task) {
   workspace.change(it => it.remove_task(task.id))
-  toasts.show("Removed {task.label()} and its links. Undo brings them back.")
+  toasts.show("Removed {isolated(task.label())} and its links. Undo brings them back.")
 }
