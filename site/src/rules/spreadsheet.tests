@@ -96,6 +96,14 @@ test "numbered tasks whose rows were sorted, but not their columns, are refused"
     .ends_with("column 3 should be “3 Roof”.")
 }
 
+test "where two rows differ only in case, a heading has to match its own row's" {
+  expect refusal(",Review,review,Build\nreview,,,\nReview,,,\nBuild,3,,")
+    == "The columns have to be in the same order as the rows, so column 2 should be “review”."
+  expect links_by_name(read(",Review,review,Build\nReview,,,\nreview,,,\nBuild,3,,"))
+    == ["Build < Review: strong"]
+  expect links_by_name(read(",review,build\nReview,,\nBuild,3,")) == ["Build < Review: strong"]
+}
+
 test "numbered columns count the rows, where the names only happen to begin with digits" {
   expect links_by_name(read(",1,2\n2D plans,,\n1.1 Survey,x,")) == ["1.1 Survey < 2D plans: medium"]
 }
