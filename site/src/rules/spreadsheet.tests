@@ -144,4 +144,21 @@ test "however a grid is labeled and sorted, it's read with its own links or not 
   expect links_by_name(again) == links_by_name(project)
 }
 
+test "a file opens just if each heading can only mean its own row's name" {
+  // Each has a word, and the way that it's capitalized. Two differ only in how the é was typed.
+  spellings = [("caf\u{e9}", 1, 1), ("cafe\u{301}", 1, 1), ("Caf\u{e9}", 1, 2), ("Roof", 2, 1)]
+  headings = spellings.list() + [("CAF\u{c9}", 1, 3), ("roof", 2, 2)]
+  rows = List.filled_by(3, _ => spellings[each(0..4)])
+  (column, heading) = (each(0..3), headings[each(0..6)])
+  top = List.filled_by(3, at => ",{if at == column { heading.0 } else { rows[at].0 }}").join("")
+
+  // A heading means the rows that it spells exactly, or else any that have its word.
+  alike = rows.filter(row => row.1 == heading.1)
+  exact = alike.filter(row => row.2 == heading.2)
+  meant = if exact.is_empty() { alike } else { exact }
+  is_clear =
+    not meant.is_empty() and meant.all(row => row.1 == rows[column].1 and row.2 == rows[column].2)
+  expect (refusal(top + rows.map(row => "\n{row.0}").join("")) == "It was read.") == is_clear
+}
+
 test "no text makes the reader panic" (text: Text) { _ = refusal(text) }
