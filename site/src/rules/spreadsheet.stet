@@ -69,13 +69,20 @@ fn check_headings(headings: [Text], names: [Text]) {
       fail Unreadable { reason: "The column “{isolated(heading)}” has no row." }
     }
 
-    if unicode.name_key(heading) != unicode.name_key(name)
-        and not is_number_of(heading, column, names) {
+    if not is_name_of(heading, name, names) and not is_number_of(heading, column, names) {
       fail Unreadable {
         reason: "The columns have to be in the same order as the rows, so column {column + 2} should be “{isolated(name)}”.",
       }
     }
   }
+}
+
+// Case counts only where it's all that tells this name from another.
+fn is_name_of(heading: Str, name: Str, names: [Text]) -> Bool {
+  (key, spelling) = (unicode.name_key(name), unicode.nfc(name))
+  if unicode.nfc(heading) == spelling { return true }
+  unicode.name_key(heading) == key
+    and names.all(other => unicode.name_key(other) != key or unicode.nfc(other) == spelling)
 }
 
 // A number stands for the task that goes by it. Only if there's none does it count the rows.
