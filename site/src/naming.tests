@@ -67,3 +67,21 @@ test "a name that runs right to left is copied between marks, and saved and down
   expect tab.downloads()[0].text().contains(`"name":"שלד"`) and saved_project(tab) == project
   expect tab.downloads()[1].text().contains("Sketch,Layout,שלד,Services,")
 }
+
+test "two names that differ by an invisible character get their numbers, and keep that character" {
+  hidden = each("\u{200b}", "\u{ad}", "\u{200e}")
+  var project = projects.sketch([".w", "s."])
+  project.rename_task(1, "Review")
+  project.rename_task(2, "Review{hidden}")
+  tab = open_project(project)
+  expect seen(cards(tab), hidden) == ["Review (1) starts without Review (2)"]
+  tab.click("Work order")
+  expect seen(tab.texts(css(".step")), hidden)
+    == ["Review (1) assumes Review (2)", "Review (2) then check what Review (1) assumed"]
+  tab.click("Brief for the client")
+  expect seen(tab.texts(css(".brief dd")), hidden) == ["Review (1) → Review (2)"]
+  for label in ["Close", "Download", "Whole project (JSON)"] { tab.click(label) }
+  expect tab.downloads()[0].text().contains("\"Review{hidden}\"")
+}
+
+fn seen(texts: [Text], hidden: Str) -> List<Text> { texts.map(text => text.replace(hidden, "")) }
