@@ -41,3 +41,29 @@ test "however the names are made up, no two are drawn alike" (picks: List<(u8, u
   drawn = shown(typed.map(name => name[..])).map(name => name.words().list().join(" "))
   expect Set.of(drawn).size == drawn.size
 }
+
+// For each task, whether it's shown with its number. No name may end in its own.
+fn numbered(typed: [Text]) -> List<Bool> {
+  names = shown(typed.map(name => name[..]))
+  List.filled_by(names.size, index => names[index].ends_with(" ({index + 1})"))
+}
+
+type Sprinkles = List<(u8, u8, u8)> where it.size <= 6
+
+test "wherever invisible characters are put, the same tasks get numbers" (picks: Sprinkles) {
+  stems = ["Review", "review", "Site plan", "Cafe\u{301}", "Caf\u{e9}", "שלד", "", "Unnamed task"]
+  hidden = [
+    "", "\u{ad}", "\u{34f}", "\u{61c}", "\u{200b}", "\u{200d}", "\u{200e}", "\u{202e}", "\u{2060}",
+    "\u{2069}", "\u{3164}", "\u{fe0f}", "\u{feff}", "\u{e0041}",
+  ]
+
+  var plain = List<Text>(), sprinkled = List<Text>()
+  for (stem, extra, place) in picks {
+    name = stems[stem % stems.size]
+    head = name.first_bytes(place % (name.size + 1))
+    plain.push(name)
+    sprinkled.push("{head}{hidden[extra % hidden.size]}{name[head.size..]}")
+  }
+
+  expect numbered(sprinkled) == numbered(plain)
+}
