@@ -137,7 +137,8 @@ await withPage(async page => {
     await expectInOrder(".toasts", 3)
 
     // Each of these files is refused, with a message that quotes its name and some of its cells.
-    const [a, b] = names.map(name => `"${name}"`)
+    // A tab would be taken for the separator, and so change the message.
+    const [a, b] = names.map(name => `"${name.replaceAll("\t", " ")}"`)
     const files = [[`,${a},A\n${a},,${b}\nA`, 3], [`,${a}\n${a},,1`, 2], [`,A,${a}\nA`, 2], [`,A\n${a}`, 2]]
     for (const [text, found] of files) {
       await page.visit()
