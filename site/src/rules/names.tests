@@ -18,6 +18,8 @@ test "names that are drawn alike count as the same" {
   expect shown(["Caf\u{e9}", "Cafe\u{301}"]) == ["Caf\u{e9} (1)", "Cafe\u{301} (2)"]
 }
 
+expect shown(["\u{200b}", "Plan"]) == ["Unnamed task", "Plan"]
+
 test "every task gets its number just when a number would make another task's name" {
   expect shown(["A", "A (3)", "A", "B"]) == ["A (1)", "A (3) (2)", "A (3)", "B (4)"]
   expect shown(["A", "A (2)", "A", "B"]) == ["A (1)", "A (2)", "A (3)", "B"]

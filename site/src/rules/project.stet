@@ -31,7 +31,9 @@ pub type Days = Int where 1 <= it <= max_days
 
 pub data Task { key id: Int, name: Text, days: Days? = none, booking: StartDate? = none }
 
-pub fn Task.label(self) -> Text { trimmed_or(@name, "Unnamed task") }
+pub const unnamed = "Unnamed task"
+
+pub fn Task.label(self) -> Text { trimmed_or(@name, unnamed) }
 
 fn trimmed_or(text: Str, fallback: Str) -> Text {
   trimmed = unicode.trim(text)
