@@ -1,5 +1,5 @@
 import test_tabs { BrowserTab, css }
-import ../helpers { open_project, saved_project }
+import ../helpers { give_days, open_project, saved_project }
 import ../rules/calendar { parse_start }
 import ../rules/helpers as projects
 
@@ -52,4 +52,18 @@ test "with a start date, the tab has a date wherever it had a day" {
     == ["11 Jan 2027", "14 Jan 2027", "19 Jan 2027", "22 Jan 2027"]
   expect tab.texts(css(".timed"))[2]
     == "Structure Loop A 14 Jan 2027 to 20 Jan 2027, critical After 20 Jan 2027, check what Layout assumed."
+}
+
+const refusal = "The start date must be from 2000 to 2099."
+
+test "Undo goes past a refused date to the edit before it, and takes the message away" {
+  tab = open_dated()
+  give_days(tab, 5, "3")
+  tab.click("Schedule")
+  tab.type("Start date", "2100-01-01")
+  tab.click("Strong")
+  expect tab.is_visible(refusal) and saved_project(tab).start_date == parse_start("2027-01-09")
+  tab.click("Undo")
+  expect saved_project(tab) == projects.dated_house()
+  expect tab.value("Start date") == "2027-01-09" and not tab.is_visible(refusal)
 }
