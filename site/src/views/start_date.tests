@@ -1,5 +1,6 @@
+import json
 import test_tabs { BrowserTab, css }
-import ../helpers { give_days, open_project, saved_project }
+import ../helpers { choose, give_days, open_project, saved_project }
 import ../rules/calendar { parse_start }
 import ../rules/helpers as projects
 
@@ -66,4 +67,37 @@ test "Undo goes past a refused date to the edit before it, and takes the message
   tab.click("Undo")
   expect saved_project(tab) == projects.dated_house()
   expect tab.value("Start date") == "2027-01-09" and not tab.is_visible(refusal)
+}
+
+type Next = undo | redo | undo_by_key | other_project | same_project
+
+test "whatever follows a refused date goes as if it hadn't been typed" {
+  set_time_limit(240s)
+  (next, date) = (each(Next.all), each("2100-01-01", "0027-03-04"))
+
+  // The first tab has no refused date. Both have a step to undo, and one to redo.
+  outcomes = [false, true].map(has_refusal => {
+    tab = open_dated()
+    for days in ["3", "4"] { give_days(tab, 5, days) }
+    for label in ["Undo", "Schedule"] { tab.click(label) }
+    if has_refusal { tab.type("Start date", date) }
+    tab.click("Strong")
+    expect tab.is_visible(refusal) == has_refusal
+    match next {
+      :undo => tab.click("Undo")
+      :redo => tab.click("Redo")
+      :undo_by_key => tab.press("ctrl+z")
+      :other_project | :same_project => {
+        project = if next == :same_project { saved_project(tab) } else { projects.house() }
+        choose(tab, "project.json", json.encode(project).bytes)
+        tab.click("Replace")
+      }
+    }
+
+    outcome = (saved_project(tab), tab.screen())
+    tab.close()
+    outcome
+  })
+
+  expect outcomes[1] == outcomes[0]
 }
