@@ -69,7 +69,7 @@ fn replace_project(take project: Project) -> Bool {
     if not is_sure { return false }
   }
 
-  workspace.change(it => it = copy project)
+  workspace.open(project)
   true
 }
 

@@ -16,18 +16,26 @@ const max_undo_steps = 200
 // Somewhere that text is typed.
 pub type Field = title | name(Int) | wording(Cell) | start_date
 
+// What's typed on one visit to a field is one step. It joins the history only once that's over,
+// since typing that comes to nothing mustn't add a step, or drop those that could be redone.
+data Visit { field: Field, before: Project }
+
 // Undo would erase another tab's work, so that clears the history.
 live saved = storage.slot("project", Example.library.project(), on.outside_change: forget_history())
 var history = undo.History<Project>.new(max_steps: max_undo_steps)
-var last_field: Field? = none
+var visit: Visit? = none
+live has_typed = @visit is some(it) and it.before != @project
+
+// Counts the times that a whole project has been put in place of the open one.
+pub var replacements = 0
 
 pub live project = @saved.value
 pub live plan = untangle(@project)
 pub live schedule = schedule_of(@project, @plan)
 pub live names = names_of(@project)
 pub live is_unreadable = @saved.is_unreadable
-pub live can_undo = @history.can_undo()
-pub live can_redo = @history.can_redo()
+pub live can_undo = @has_typed or @history.can_undo()
+pub live can_redo = not @has_typed and @history.can_redo()
 
 // Whether the grid is in working order, or else in the order that the tasks are listed in.
 live untangling = storage.slot("untangled", true, shows_notice: false)
@@ -47,6 +55,11 @@ pub fn change(make_change: pure fn(edit Project), field: Field? = none) {
   save(it => it.change(if it == shown { order } else { untangle(it).order }, make_change), field)
 }
 
+pub fn open(project: Project) {
+  change(it => it = copy project)
+  @replacements += 1
+}
+
 // These three leave the last order as it is, since a search from a newer one might move rows.
 pub fn set_days(id: Int, days: Days?) { save(it => it.set_days(id, days), none) }
 
@@ -62,9 +75,12 @@ fn save(make_change: pure fn(edit Project), field: Field?) {
     original
   })
 
-  if before == @project { return }
-  if field is none or field != @last_field { @history.record(before) }
-  @last_field = field
+  if before == @project or (field is not none and field == @visit?.field) { return }
+  end_visit(before)
+  match field {
+    some(entered) => @visit = Visit { field: entered, before }
+    none => @history.record(before)
+  }
 }
 
 pub fn set_answer(cell: Cell, answer: Answer) { change(it => it.set_answer(cell, answer)) }
@@ -74,23 +90,30 @@ pub fn set_wording(cell: Cell, wording: Str) {
 }
 
 // Whatever is typed next is a step of its own, even in the same field.
-pub fn end_step() { @last_field = none }
+pub fn end_step() { end_visit(@project) }
+
+fn end_visit(after: Project) {
+  if @visit.take() is some(it) and it.before != after { @history.record(it.before) }
+}
 
 fn forget_history() {
   @history.clear()
-  end_step()
+  @visit = none
+  @replacements += 1
 }
 
 pub fn undo() {
   end_step()
   var restored = copy @project
   if @history.undo(edit restored) { @saved.set(restored) }
+  @replacements += 1
 }
 
 pub fn redo() {
   end_step()
   var restored = copy @project
   if @history.redo(edit restored) { @saved.set(restored) }
+  @replacements += 1
 }
 
 // The cell that's drawn at a spot, or none if that's off the grid.

@@ -11,6 +11,14 @@ pub view StartDateField() {
   var typing: Typing? = none
   var is_refused = false
 
+  // What was typed belongs to the project that has gone.
+  task start_over {
+    restart on workspace.replacements
+
+    @typing = none
+    @is_refused = false
+  }
+
   fn enter(text: Str) {
     before = if @typing is some(it) { it.before } else { workspace.project.start_date }
     @typing = Typing { text, before }
