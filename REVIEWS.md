@@ -1,5 +1,7 @@
 # Reviews
 
+The bugs below have been fixed, and the owner has settled each question as the page stands.
+
 ## 9 January 2027, at 5b5f5e3
 
 One bug was found. “The house” below is the project that TICKET.md's cases start from.
