@@ -1,17 +1,12 @@
 // A click or a touch changes only the links that it was aimed at.
 import test_tabs { BrowserTab, becomes_true, css, open_tab, wait }
 import ./helpers {
-  book, click_cell, drawn_links, open_booking, open_project, point_of, rows, saved_project,
+  book, click_cell, click_here, drawn_links, middle, open_booking, open_project, point_of, rows,
+  saved_project,
 }
 import ./rules/helpers as projects
 
 with test_tabs
-
-// Clicks wherever the pointer was left.
-fn click_here(tab: BrowserTab) {
-  tab.pointer_down()
-  tab.pointer_up()
-}
 
 test "a double click on Clear booking paints nothing, but a click there a second later does" {
   set_time_limit(120s)
@@ -52,16 +47,11 @@ test "a double click on a notice's × paints nothing" {
 
 // A blank grid that fills a narrow window, so that whatever opens lies over it.
 fn open_wide_grid() -> BrowserTab {
-  var project = projects.with_days(projects.tangle(30, 0, 0), [1])
+  var project = projects.with_days(projects.blank(30), [1])
   project.set_start_date(projects.dated_house().start_date)
   tab = open_project(project, is_untangled: false)
   tab.resize(800, 900)
   tab
-}
-
-fn middle_of(tab: BrowserTab, target: Str) -> (F64, F64) {
-  box = tab.bounding_box(target)
-  (box.x + box.width / 2.0, box.y + box.height / 2.0)
 }
 
 // Clicks or taps a point of the window, which has to show this target.
@@ -112,7 +102,7 @@ test "whatever a press closes, a second one there paints nothing until half a se
   tab = open_wide_grid()
   closer = open_cover(tab, cover)
   wait(1s)
-  (x, y) = middle_of(tab, closer)
+  (x, y) = middle(tab.bounding_box(closer))
   press_at(tab, closer, (x, y), is_touch)
   project = saved_project(tab)
 
@@ -125,7 +115,7 @@ test "whatever a press closes, a second one there paints nothing until half a se
 }
 
 test "nor does one that follows a choice in one of the browser's own pickers" {
-  tab = open_project(projects.tangle(4, 0, 0), is_untangled: false)
+  tab = open_project(projects.blank(4), is_untangled: false)
   tab.add_file("empty.csv", "text/csv", [])
   tab.type(css("input[type=file]"), "empty.csv")
   click_cell(tab, 1, 0)
@@ -135,7 +125,7 @@ test "nor does one that follows a choice in one of the browser's own pickers" {
 }
 
 test "quick clicks in the grid count, and so does one just after a brush, a name or a typed date" {
-  tab = open_project(projects.tangle(4, 0, 0), is_untangled: false)
+  tab = open_project(projects.blank(4), is_untangled: false)
   tab.click("Schedule")
   tab.type("Start date", "2027-01-09")
   tab.click("Strong")
@@ -188,7 +178,7 @@ test "however the page or the grid was scrolled, a touch paints only once it has
     (each(false, true), each((390, 844), (1280, 800)), each((0.0, 90.0), (90.0, 0.0)))
 
   // On the phone, this grid scrolls sideways and the page scrolls down.
-  tab = open_project(projects.tangle(if width == 390 { 20 } else { 40 }, 0, 0), is_untangled: false)
+  tab = open_project(projects.blank(if width == 390 { 20 } else { 40 }), is_untangled: false)
   tab.resize(width, height)
   before = tab.bounding_box(css(".board"))
   if is_wheel {
@@ -210,7 +200,7 @@ test "however the page or the grid was scrolled, a touch paints only once it has
 test "whichever way a click or a tap slips, it paints or clears just the cell where it landed" {
   set_time_limit(120s)
   (is_touch, slip) = each((false, 3.0), (true, 8.0))
-  tab = open_project(projects.tangle(5, 0, 0), is_untangled: false)
+  tab = open_project(projects.blank(5), is_untangled: false)
   (x, y) = point_of(tab, 3, 1)
   to_edge = point_of(tab, 0, 0).0 - 1.0
   for turn, (right, down) in [(1.0, 0.0), (-1.0, 0.0), (0.0, 1.0), (0.0, -1.0), (-1.0, 1.0)] {

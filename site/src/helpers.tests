@@ -1,6 +1,7 @@
-// Ways to use the grid, and to read it back from where things really are on the screen.
+// Ways to open the page and use it, and to read the grid back from where things really are on the
+// screen. The projects to open are in rules/helpers.tests.
 import json
-import test_tabs { BoundingBox, BrowserTab, css, open_blank_tab, wait }
+import test_tabs { BoundingBox, BrowserTab, TestFile, css, open_blank_tab, wait }
 import ./rules/helpers as projects
 import ./rules/project { Cell, Project }
 
@@ -14,6 +15,13 @@ pub fn open_project(project: Project, is_untangled: Bool = true) -> BrowserTab {
   tab.store(:local, "project", json.encode(project))
   tab.store(:local, "untangled", json.encode(is_untangled))
   tab.visit("/")
+  tab
+}
+
+// Opens the page on a project, and goes to the Schedule tab.
+pub fn open_schedule(project: Project) -> BrowserTab {
+  tab = open_project(project)
+  tab.click("Schedule")
   tab
 }
 
@@ -32,10 +40,15 @@ pub fn point_at_cell(tab: BrowserTab, row: Int, column: Int) {
   tab.point_at(css(".board"), x, y)
 }
 
-pub fn click_cell(tab: BrowserTab, row: Int, column: Int) {
-  point_at_cell(tab, row, column)
+// Clicks wherever the pointer was left.
+pub fn click_here(tab: BrowserTab) {
   tab.pointer_down()
   tab.pointer_up()
+}
+
+pub fn click_cell(tab: BrowserTab, row: Int, column: Int) {
+  point_at_cell(tab, row, column)
+  click_here(tab)
 }
 
 // Clicks the cell where one task needs another, wherever it is once the rows have come to rest.
@@ -59,7 +72,29 @@ pub fn choose(tab: BrowserTab, name: Str, contents: [u8]) {
   wait(1s)
 }
 
-fn middle(box: BoundingBox) -> (F64, F64) { (box.x + box.width / 2.0, box.y + box.height / 2.0) }
+// These two download the open project.
+pub fn project_file(tab: BrowserTab) -> TestFile { download(tab, "Whole project (JSON)") }
+
+pub fn grid_file(tab: BrowserTab) -> TestFile { download(tab, "Just the grid (CSV)") }
+
+fn download(tab: BrowserTab, choice: Str) -> TestFile {
+  count = tab.downloads().size
+  tab.click("Download")
+  tab.click(choice)
+  tab.downloads().get(count) else panic("nothing was downloaded")
+}
+
+// Downloads the project, starts a blank one in its place, and opens the file, which it returns.
+pub fn download_and_reopen(tab: BrowserTab) -> TestFile {
+  file = project_file(tab)
+  for label in ["New", "Blank project", "Replace"] { tab.click(label) }
+  choose(tab, file.name, file.body)
+  file
+}
+
+pub fn middle(box: BoundingBox) -> (F64, F64) {
+  (box.x + box.width / 2.0, box.y + box.height / 2.0)
+}
 
 // The names down the side, from top to bottom, once they've finished sliding.
 pub fn rows(tab: BrowserTab) -> List<Text> {

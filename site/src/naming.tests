@@ -1,6 +1,6 @@
 // Where tasks that have the same name get their numbers, and where they don't.
 import test_tabs { BrowserTab, css }
-import ./helpers { cards, open_project, saved_project }
+import ./helpers { cards, grid_file, open_project, project_file, saved_project }
 import ./rules/helpers as projects
 
 with test_tabs
@@ -48,9 +48,7 @@ test "the grid, the task list and the files have the names as they were typed" {
   expect saved_project(tab).tasks.map(task => task.name) == typed
   tab.click("Tasks")
   expect tab.value("Name of task 3") == "Review"
-  tab.click("Download")
-  tab.click("Just the grid (CSV)")
-  expect tab.downloads()[0].text().contains("Sketch,Review,Plan,Review\r\n")
+  expect grid_file(tab).text().contains("Sketch,Review,Plan,Review\r\n")
 }
 
 test "a name that runs right to left is copied between marks, and saved and downloaded without" {
@@ -60,12 +58,9 @@ test "a name that runs right to left is copied between marks, and saved and down
   tab.click("Brief for the client")
   tab.click("Copy as text")
   expect (tab.copied() else "").contains("\n- Layout → \u{2068}שלד\u{2069} → Services\n")
-  for label in ["Close", "Download", "Whole project (JSON)", "Download", "Just the grid (CSV)"] {
-    tab.click(label)
-  }
-
-  expect tab.downloads()[0].text().contains(`"name":"שלד"`) and saved_project(tab) == project
-  expect tab.downloads()[1].text().contains("Sketch,Layout,שלד,Services,")
+  tab.click("Close")
+  expect project_file(tab).text().contains(`"name":"שלד"`) and saved_project(tab) == project
+  expect grid_file(tab).text().contains("Sketch,Layout,שלד,Services,")
 }
 
 test "two names that differ by an invisible character get their numbers, and keep that character" {
@@ -80,8 +75,8 @@ test "two names that differ by an invisible character get their numbers, and kee
     == ["Review (1) assumes Review (2)", "Review (2) then check what Review (1) assumed"]
   tab.click("Brief for the client")
   expect seen(tab.texts(css(".brief dd")), hidden) == ["Review (1) → Review (2)"]
-  for label in ["Close", "Download", "Whole project (JSON)"] { tab.click(label) }
-  expect tab.downloads()[0].text().contains("\"Review{hidden}\"")
+  tab.click("Close")
+  expect project_file(tab).text().contains("\"Review{hidden}\"")
 }
 
 fn seen(texts: [Text], hidden: Str) -> List<Text> { texts.map(text => text.replace(hidden, "")) }

@@ -2,7 +2,9 @@
 import json
 import random
 import test_tabs { BrowserTab, css, open_tab, wait }
-import ./helpers { cards, choose, click_link, move_down, open_project, rows, saved_project }
+import ./helpers {
+  cards, choose, click_link, download_and_reopen, move_down, open_project, rows, saved_project,
+}
 import ./rules/helpers as projects
 
 with test_tabs
@@ -30,10 +32,7 @@ test "that order comes back after a reload, and from the project's file" {
   tab.reload()
   expect_only_the_weak_link_to_confirm(tab)
 
-  tab.click("Download")
-  tab.click("Whole project (JSON)")
-  for label in ["New", "Blank project", "Replace"] { tab.click(label) }
-  choose(tab, "saved.json", tab.downloads()[0].body)
+  _ = download_and_reopen(tab)
   tab.click("Assumptions")
   expect_only_the_weak_link_to_confirm(tab)
 }

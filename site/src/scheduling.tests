@@ -1,6 +1,9 @@
 // What days and bookings do to the cards, the work order and the brief.
 import test_tabs { BrowserTab, css, open_tab }
-import ./helpers { book, choose, click_link, give_days, move_down, open_booking, open_project }
+import ./helpers {
+  book, choose, click_link, download_and_reopen, give_days, grid_file, move_down, open_booking,
+  open_project,
+}
 import ./rules/helpers as projects
 
 with test_tabs
@@ -201,12 +204,7 @@ test "days and the start date survive a reload and a project file, which is chec
   tab.reload()
   expect read_brief(tab) == dated and dated.summary.ends_with("26 Jan 2027.")
 
-  for label in ["Download", "Whole project (JSON)", "New", "Blank project", "Replace"] {
-    tab.click(label)
-  }
-
-  file = tab.downloads()[0].text()
-  choose(tab, "house.json", file.bytes)
+  file = download_and_reopen(tab).text()
   expect read_brief(tab) == dated
 
   tab.click("Tasks")
@@ -221,12 +219,11 @@ test "days and the start date survive a reload and a project file, which is chec
 
 test "the grid's CSV file is the same with days, a start date and a booking" {
   tab = open_house()
-  for label in ["Download", "Just the grid (CSV)"] { tab.click(label) }
+  before = grid_file(tab)
   enter_days(tab)
   start_on(tab, "2027-01-09")
   book(tab, "Survey", "2027-01-18")
-  for label in ["Download", "Just the grid (CSV)"] { tab.click(label) }
-  expect tab.downloads()[1].body == tab.downloads()[0].body
+  expect grid_file(tab).body == before.body
 }
 
 test "two tabs keep each other's days and dates" {
@@ -353,12 +350,7 @@ test "a booking survives a reload, a project file, which is checked, and Undo" {
   tab.reload()
   expect read_brief(tab) == booked and booked != unbooked
 
-  for label in ["Download", "Whole project (JSON)", "New", "Blank project", "Replace"] {
-    tab.click(label)
-  }
-
-  file = tab.downloads()[0].text()
-  choose(tab, "house.json", file.bytes)
+  file = download_and_reopen(tab).text()
   expect read_brief(tab) == booked
 
   clear_booking(tab, "Survey")

@@ -30,10 +30,16 @@ pub fn agreed_chain() -> Project {
   project
 }
 
+// A grid with no links. The tasks are called Task 1, Task 2 and so on, after their ids.
+pub fn blank(size: Size) -> Project {
+  var project = Project("Grid")
+  for number in 1..=size { _ = project.add_task("Task {number}") }
+  project
+}
+
 // A project in which about `percent` of the cells have a link, a few of them answered.
 pub fn tangle(size: Size, percent: Int, seed: u16) -> Project {
-  var rng = random.new(seed), project = Project("Tangle")
-  for task in 0..size { _ = project.add_task("Task {task + 1}") }
+  var rng = random.new(seed), project = blank(size)
   for task in 0..size {
     for source in 0..size {
       if rng.below(100) >= percent { continue }
@@ -81,7 +87,7 @@ pub fn dated_house() -> Project {
 
 // 80 tasks of 999 days, each needing the one before.
 pub fn longest() -> Project {
-  var project = with_days(tangle(80, 0, 0), List.filled(80, 999))
+  var project = with_days(blank(80), List.filled(80, 999))
   for task in 1..80 { project.paint(project.cell(task, task - 1), :strong) }
   project
 }

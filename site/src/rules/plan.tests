@@ -1,4 +1,4 @@
-import ./helpers { depends_on, sketch, tangle }
+import ./helpers { blank, depends_on, sketch, tangle }
 import ./project { Strength }
 
 // Such as "1:B 2:CA", where the tasks that share a box are written together after their stage.
@@ -120,7 +120,7 @@ test "any painting gets a plan, with each task as early as it can be" (
 
 test "the longest chain, and the fullest grid, both get a plan" {
   set_time_limit(120s)
-  var chain = tangle(80, 0, 0)
+  var chain = blank(80)
   for task in 1..80 { chain.paint(chain.cell(task - 1, task), :weak) }
   expect untangle(chain).groups.last()?.stage == 80
   expect untangle(tangle(80, 100, 0)).assumptions.size == 80 * 79 / 2

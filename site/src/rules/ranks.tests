@@ -1,22 +1,15 @@
 // How the client's answers decide the plan.
 import random
-import ./helpers { afresh, depends_on, make_edit, plain_cost, row_ids, tangle }
+import ./helpers { afresh, blank, depends_on, make_edit, plain_cost, row_ids, tangle }
 import ./plan { untangle }
 import ./rework { rework }
 import ./project { Answer, Cell, Strength }
 
-// The tasks are T1, T2 and so on, and each one's number is its id.
-fn numbered(size: Size) -> Project {
-  var project = Project("Numbered")
-  for number in 1..=size { _ = project.add_task("T{number}") }
-  project
-}
-
 fn need(task: Int, source: Int) -> Cell { Cell { task, source } }
 
-// Each of T2 to T13 needs the task before it, and T1 needs T13 weakly.
+// Each of tasks 2 to 13 needs the one before it, and task 1 needs task 13 weakly.
 fn ring(strength: Strength) -> Project {
-  var project = numbered(13)
+  var project = blank(13)
   for task in 2..=13 { project.paint(need(task, task - 1), strength) }
   project.paint(need(1, 13), :weak)
   project
@@ -62,7 +55,7 @@ test "an agreed link stays when another link is erased, until it's unticked" {
 }
 
 test "eleven agreed links stay, where one weak link would do instead" {
-  var project = numbered(12)
+  var project = blank(12)
   project.paint(need(1, 2), :weak)
   for other in 1..=12 { project.paint(need(2, other), :medium) }
   for task in 3..=12 { project.paint(need(task, 1), :strong) }
@@ -77,7 +70,7 @@ test "eleven agreed links stay, where one weak link would do instead" {
 
 test "the fullest grid keeps its 3,160 agreed links, though each is stronger than its opposite" {
   set_time_limit(120s)
-  var project = numbered(80)
+  var project = blank(80)
   for task in 1..=80 {
     for source in task + 1..=80 {
       project.paint(need(source, task), :weak)
@@ -142,7 +135,7 @@ test "whatever the answers, no order of a small project is cheaper than its plan
 
 test "a ruled-out link is kept, though that takes 78 strong assumptions" {
   set_time_limit(120s)
-  var project = numbered(80)
+  var project = blank(80)
   project.paint(need(1, 2), :weak)
   project.set_answer(need(1, 2), :refused)
   for task in 3..=80 {
@@ -154,7 +147,7 @@ test "a ruled-out link is kept, though that takes 78 strong assumptions" {
 }
 
 test "one circle that's all ruled out doesn't get another ruled-out link of a large loop assumed" {
-  var project = numbered(13)
+  var project = blank(13)
   for task in 1..=13 { project.paint(need(task, task % 13 + 1), :medium) }
   project.paint(need(3, 4), :strong)
   for cell in [need(10, 9), need(8, 3), need(9, 7)] { project.paint(cell, :medium) }

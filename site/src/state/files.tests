@@ -1,6 +1,6 @@
 import json
-import test_tabs { css, open_tab }
-import ../helpers { choose, drawn_links, open_sketch, saved_project }
+import test_tabs { BrowserTab, TestFile, css, open_tab }
+import ../helpers { choose, drawn_links, grid_file, open_sketch, project_file, saved_project }
 import ../rules/helpers as projects
 
 with test_tabs
@@ -40,40 +40,37 @@ test "one's own work is replaced only on a yes, and Undo brings it back" {
   expect tab.count(css(".link")) == 2
 }
 
+// Opens a file in another browser, which has never seen the project.
+fn open_elsewhere(file: TestFile) -> BrowserTab {
+  tab = open_tab("/", browser: "client")
+  choose(tab, file.name, file.body)
+  tab
+}
+
 test "a downloaded project opens in another browser, with its assumptions" {
   tab = open_sketch([".s", "w."])
   tab.type("What B assumes about A", "Two doors")
   tab.click("Agreed: B without A")
-  tab.click("Download")
-  tab.click("Whole project (JSON)")
-  file = tab.downloads()[0]
+  file = project_file(tab)
   expect file.name == "Sketch.json"
 
-  other = open_tab("/", browser: "client")
-  choose(other, file.name, file.body)
+  other = open_elsewhere(file)
   expect other.value("What B assumes about A") == "Two doors" and other.is_visible("1 of 1 agreed")
 }
 
 test "the grid is downloaded in the order that's shown, and opens with the same links" {
   tab = open_sketch([".s", ".."])
-  tab.click("Download")
-  tab.click("Just the grid (CSV)")
-  file = tab.downloads()[0]
+  file = grid_file(tab)
   expect file.text().ends_with("Sketch,B,A\r\nB,,\r\nA,3,\r\n")
 
-  other = open_tab("/", browser: "client")
-  choose(other, file.name, file.body)
+  other = open_elsewhere(file)
   expect drawn_links(other, ".strong") == ["A < B"]
 }
 
 test "a downloaded grid opens again, even if its title begins as a project file does" {
   tab = open_sketch([".s", ".."])
   tab.type("Project title", "\{Client} fit-out")
-  tab.click("Download")
-  tab.click("Just the grid (CSV)")
-
-  other = open_tab("/", browser: "client")
-  choose(other, "grid.csv", tab.downloads()[0].body)
+  other = open_elsewhere(grid_file(tab))
   expect other.value("Project title") == "\{Client} fit-out"
   expect other.count(css(".link .strong")) == 1
 }

@@ -128,7 +128,7 @@ test "whatever moves the rows, a press paints nothing until they rest, and then 
 }
 
 test "a stroke that runs on into the panel paints none of the columns that are out of sight" {
-  tab = open_project(projects.tangle(50, 0, 0), is_untangled: false)
+  tab = open_project(projects.blank(50), is_untangled: false)
   tab.point_at(css(".sheet"), 800.0, 160.0)
   tab.pointer_down()
   tab.point_at(css("aside"), 150.0, 204.0)
@@ -138,7 +138,7 @@ test "a stroke that runs on into the panel paints none of the columns that are o
 
 test "a stroke off any side of a scrolled grid paints just the cells on its way that can be seen" {
   set_time_limit(120s)
-  var project = projects.tangle(50, 0, 0)
+  var project = projects.blank(50)
   tab = open_project(project, is_untangled: false)
   tab.scroll_by(css(".sheet"), 200.0, 300.0)
   wait(1s)

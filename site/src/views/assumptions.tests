@@ -39,7 +39,7 @@ test "whatever the project, each link that's drawn backward has one card, and no
 
 test "the most loops that a project can have each get their own letter, and their card" {
   set_time_limit(120s)
-  var project = projects.tangle(80, 0, 0)
+  var project = projects.blank(80)
   for task in 0..80 { project.paint(project.cell(task, task ^ 1), :weak) }
   tab = open_project(project)
   expect Set.of(tab.texts(css("aside .loop-tag"))).size == 40

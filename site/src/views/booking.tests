@@ -1,5 +1,5 @@
 import test_tabs { BrowserTab, css, open_tab }
-import ../helpers { book, open_booking, open_project, saved_project }
+import ../helpers { book, open_booking, open_project, open_schedule, saved_project }
 import ../rules/helpers as projects
 
 with test_tabs
@@ -10,17 +10,11 @@ const out_of_range = "The booked date must be from 2000 to 2099."
 fn open_booked() -> BrowserTab {
   var project = projects.dated_house()
   project.set_booking(5, parse_start("2027-01-18"))
-  tab = open_project(project)
-
-  // Asking about layout moves a test to Chromium, where a date is typed a part at a time.
-  _ = tab.bounding_box(css("html"))
-  tab.click("Schedule")
-  tab
+  open_schedule(project)
 }
 
 test "a task can be booked only with a schedule and a start date" {
-  tab = open_project(projects.timed_house())
-  tab.click("Schedule")
+  tab = open_schedule(projects.timed_house())
   expect tab.count(css(".book")) == 0
   tab.type("Start date", "2027-01-09")
   expect tab.count(css(".book")) == 5 and tab.count(css("input[type=date]")) == 1

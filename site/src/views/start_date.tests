@@ -1,26 +1,14 @@
 import json
 import test_tabs { BrowserTab, css }
-import ../helpers { choose, give_days, open_project, saved_project }
+import ../helpers { choose, give_days, open_project, open_schedule, saved_project }
 import ../rules/calendar { parse_start }
 import ../rules/helpers as projects
 
 with test_tabs
 
-// The example of five tasks, which starts on 9 January 2027.
-fn open_dated() -> BrowserTab {
-  var project = projects.timed_house()
-  project.set_start_date(parse_start("2027-01-09"))
-  tab = open_project(project)
-
-  // Asking about layout moves a test to Chromium, where a date is typed a part at a time.
-  _ = tab.bounding_box(css("html"))
-  tab.click("Schedule")
-  tab
-}
-
 test "a date counts at once, changes nothing else, and is one step to undo" {
   (date, finish) = each(("2000-01-01", "18 Jan 2000"), ("2099-12-31", "15 Jan 2100"))
-  tab = open_dated()
+  tab = open_schedule(projects.dated_house())
   var project = saved_project(tab)
   tab.type("Start date", date)
   project.set_start_date(parse_start(date))
@@ -31,7 +19,7 @@ test "a date counts at once, changes nothing else, and is one step to undo" {
 }
 
 test "a date that's out of range gets a message, and the one from before stays whole" {
-  tab = open_dated()
+  tab = open_schedule(projects.dated_house())
   tab.type("Start date", each("1999-12-31", "2100-01-01", "0027-03-04"))
   tab.click("Strong")
   expect tab.is_visible("The start date must be from 2000 to 2099.")
@@ -40,7 +28,7 @@ test "a date that's out of range gets a message, and the one from before stays w
 }
 
 test "the date is cleared by its button or in its field, and Undo brings it back" {
-  tab = open_dated()
+  tab = open_schedule(projects.dated_house())
   if each(true, false) { tab.click("Clear the start date") } else { tab.type("Start date", "") }
   expect tab.texts(css(".finish")) == ["It finishes on day 12."] and tab.value("Start date") == ""
   tab.click("Undo")
@@ -48,7 +36,7 @@ test "the date is cleared by its button or in its field, and Undo brings it back
 }
 
 test "with a start date, the tab has a date wherever it had a day" {
-  tab = open_dated()
+  tab = open_schedule(projects.dated_house())
   expect tab.texts(css(".scale span"))
     == ["11 Jan 2027", "14 Jan 2027", "19 Jan 2027", "22 Jan 2027"]
   expect tab.texts(css(".timed"))[2]
@@ -58,7 +46,7 @@ test "with a start date, the tab has a date wherever it had a day" {
 const refusal = "The start date must be from 2000 to 2099."
 
 test "Undo goes past a refused date to the edit before it, and takes the message away" {
-  tab = open_dated()
+  tab = open_schedule(projects.dated_house())
   give_days(tab, 5, "3")
   tab.click("Schedule")
   tab.type("Start date", "2100-01-01")
@@ -77,7 +65,7 @@ test "whatever follows a refused date goes as if it hadn't been typed" {
 
   // The first tab has no refused date. Both have a step to undo, and one to redo.
   outcomes = [false, true].map(has_refusal => {
-    tab = open_dated()
+    tab = open_schedule(projects.dated_house())
     for days in ["3", "4"] { give_days(tab, 5, days) }
     for label in ["Undo", "Schedule"] { tab.click(label) }
     if has_refusal { tab.type("Start date", date) }

@@ -1,5 +1,7 @@
 import test_tabs { css }
-import ../helpers { drawn_links, give_days, open_project, open_sketch, rows, saved_project }
+import ../helpers {
+  drawn_links, give_days, move_down, open_project, open_sketch, rows, saved_project,
+}
 import ../rules/helpers as projects
 
 with test_tabs
@@ -59,9 +61,7 @@ test "removing a task takes only its own links, and Undo brings them back" {
 test "moving a task in the list moves its row and its column, and changes no link" {
   tab = open_sketch([".s.", "...", "w.."], is_untangled: false)
   tab.click("Tasks")
-  tab.press_in(css(".task-list > li:first-child button:not(.icon)"), "space")
-  tab.press("down")
-  tab.press("space")
+  move_down(tab, 0)
   expect rows(tab) == ["B", "A", "C"] and drawn_links(tab) == ["A < B", "C < A"]
   expect tab.texts(css("#as-listed")) == ["As listed 0 backward"]
 }

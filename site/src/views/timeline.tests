@@ -1,15 +1,9 @@
 import test_tabs { BrowserTab, css }
-import ../helpers { click_link, open_project }
+import ../helpers { click_link, open_project, open_schedule }
 import ../rules/helpers as projects
 import ../rules/project { Project }
 
 with test_tabs
-
-fn open_schedule(project: Project) -> BrowserTab {
-  tab = open_project(project)
-  tab.click("Schedule")
-  tab
-}
 
 test "without a schedule, the tab says where to enter days" {
   tab = open_schedule(each(Project(), projects.house()))
