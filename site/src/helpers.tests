@@ -51,10 +51,15 @@ pub fn click_cell(tab: BrowserTab, row: Int, column: Int) {
   click_here(tab)
 }
 
-// Clicks the cell where one task needs another, wherever it is once the rows have come to rest.
-pub fn click_link(tab: BrowserTab, task: Str, source: Str) {
+// Points at the cell where one task needs another, wherever it is once the rows have come to rest.
+pub fn point_at_link(tab: BrowserTab, task: Str, source: Str) {
   wait(1s)
-  click_cell(tab, place_of(tab, task), place_of(tab, source))
+  point_at_cell(tab, place_of(tab, task), place_of(tab, source))
+}
+
+pub fn click_link(tab: BrowserTab, task: Str, source: Str) {
+  point_at_link(tab, task, source)
+  click_here(tab)
 }
 
 // Moves the task at this index one down the list. The Tasks tab has to be open.
@@ -65,6 +70,13 @@ pub fn move_down(tab: BrowserTab, index: Int) {
 }
 
 pub fn cards(tab: BrowserTab) -> List<Text> { tab.texts(css(".assumption h4")) }
+
+pub fn caption(tab: BrowserTab) -> Text { tab.texts(css(".caption p")).join("") }
+
+// Each toast's text, without the button that dismisses it.
+pub fn notices(tab: BrowserTab) -> List<Text> {
+  tab.texts(css(".toast")).map(it => it.replace(" ×", ""))
+}
 
 pub fn choose(tab: BrowserTab, name: Str, contents: [u8]) {
   tab.add_file(name, "text/plain", contents)
@@ -183,4 +195,10 @@ pub fn book(tab: BrowserTab, name: Str, date: Str) {
   open_booking(tab, name)
   tab.type("Booked date", date)
   tab.click("Save")
+}
+
+// Puts the keys on a date field's year, which follows its month and its day.
+pub fn go_to_year(tab: BrowserTab, field: Str) {
+  tab.focus(field)
+  for _ in 0..2 { tab.press("right") }
 }

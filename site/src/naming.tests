@@ -1,6 +1,9 @@
 // Where tasks that have the same name get their numbers, and where they don't.
-import test_tabs { BrowserTab, css }
-import ./helpers { cards, grid_file, open_project, project_file, saved_project }
+import test_tabs { BrowserTab, css, wait }
+import ./helpers {
+  caption, cards, grid_file, notices, open_project, point_at_cell, project_file, saved_project,
+}
+import ./rules/calendar { parse_start }
 import ./rules/helpers as projects
 
 with test_tabs
@@ -49,6 +52,44 @@ test "the grid, the task list and the files have the names as they were typed" {
   tab.click("Tasks")
   expect tab.value("Name of task 3") == "Review"
   expect grid_file(tab).text().contains("Sketch,Review,Plan,Review\r\n")
+}
+
+test "the Schedule tab and a booking have the numbers, but the caption and a notice don't" {
+  tab = open_project(projects.dated_house())
+  tab.click("Tasks")
+  for number in [2, 5] { tab.type("Name of task {number}", "Review") }
+  tab.click("Schedule")
+  expect tab.texts(css(".timed .name span:first-child"))
+    == ["Layout", "Review (5)", "Review (2)", "Services", "Permit"]
+  tab.click("Book Review (5)")
+  expect tab.texts(css(".booking h2")) == ["Book Review (5)"]
+  tab.type("Booked date", "2027-01-18")
+  tab.click("Save")
+  expect tab.texts(css(".timed"))[3]
+    == "Review (5) 18 Jan 2027 to 19 Jan 2027, 5 days spare (booked)"
+  tasks = saved_project(tab).tasks
+  expect tasks.map(task => task.name) == ["Layout", "Review", "Services", "Permit", "Review"]
+  expect tasks.map(task => task.booking) == [none, none, none, none, parse_start("2027-01-18")]
+
+  point_at_cell(tab, 1, 0)
+  expect caption(tab) == "Review needs Layout. This strong link flows forward."
+  tab.click("Tasks")
+  tab.click(css(".task-list > li:nth-child(5) button.icon"))
+  expect notices(tab) == ["Removed Review and its links. Undo brings them back."]
+  expect saved_project(tab).tasks.map(task => task.id) == [1, 2, 3, 4]
+}
+
+test "a blank name is unnamed everywhere, but the grid and its caption keep an invisible one" {
+  tab = open_project(projects.dated_house())
+  for (typed, in_grid) in [("", "Unnamed task"), ("\u{200b}", "\u{200b}")] {
+    tab.click("Tasks")
+    tab.type("Name of task 5", typed)
+    tab.click("Work order")
+    expect tab.texts(css(".step"))[3] == "Unnamed task"
+    expect tab.texts(css(".row-name span"))[4] == in_grid
+    point_at_cell(tab, 3, 3)
+    expect caption(tab) == "{in_grid} needs 0 tasks, and feeds 0."
+  }
 }
 
 test "a name that runs right to left is copied between marks, and saved and downloaded without" {

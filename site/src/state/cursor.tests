@@ -1,9 +1,7 @@
 import test_tabs { BrowserTab, css }
-import ../helpers { click_cell, drawn_links, open_sketch, point_at_cell, rows, rows_under }
+import ../helpers { caption, click_cell, drawn_links, open_sketch, point_at_cell, rows, rows_under }
 
 with test_tabs
-
-fn caption(tab: BrowserTab) -> Text { tab.texts(css(".caption p")).join("") }
 
 test "the caption says what the cell under the pointer means" {
   tab = open_sketch([".w.", "s..", "m.."])

@@ -1,6 +1,8 @@
 import json
 import test_tabs { BrowserTab, TestFile, css, open_tab }
-import ../helpers { choose, drawn_links, grid_file, open_sketch, project_file, saved_project }
+import ../helpers {
+  choose, drawn_links, grid_file, open_project, open_sketch, project_file, saved_project,
+}
 import ../rules/helpers as projects
 
 with test_tabs
@@ -13,6 +15,16 @@ test "an untouched example is replaced without a question" {
   tab.click("New")
   tab.click("Blank project")
   expect tab.count(css(".row-name")) == 0 and tab.is_focused("New tasks")
+}
+
+test "a blank project starts As listed, and an example Untangled" {
+  tab = open_project(projects.dated_house())
+  for label in ["New", "Blank project", "Replace"] { tab.click(label) }
+  expect tab.attribute(css("#as-listed"), "aria-pressed") == "true"
+  for label in ["New", "Example: Electric cargo bike", "Brief for the client"] { tab.click(label) }
+  expect tab.attribute(css("#untangled"), "aria-pressed") == "true"
+  expect tab.texts(css(".summary"))
+    == ["12 tasks in 4 stages, with 2 loops broken by 4 assumptions. It finishes on day 89."]
 }
 
 test "an example that has been given other days or a start date is one's own work" {
@@ -56,6 +68,15 @@ test "a downloaded project opens in another browser, with its assumptions" {
 
   other = open_elsewhere(file)
   expect other.value("What B assumes about A") == "Two doors" and other.is_visible("1 of 1 agreed")
+}
+
+test "with only spaces for a title, the brief and the downloads are untitled" {
+  tab = open_project(projects.dated_house())
+  tab.type("Project title", "  ")
+  expect project_file(tab).name == "Untitled project.json"
+  expect grid_file(tab).name == "Untitled project.csv"
+  tab.click("Brief for the client")
+  expect tab.texts(css(".brief h2")) == ["Untitled project"]
 }
 
 test "the grid is downloaded in the order that's shown, and opens with the same links" {

@@ -1,10 +1,10 @@
 import test_tabs { BrowserTab, css, open_tab, wait }
 import ../helpers {
-  click_cell, drawn_links, open_project, open_sketch, point_at_cell, point_of, rows, rows_under,
-  saved_project,
+  click_cell, click_link, drawn_links, notices, open_project, open_sketch, point_at_cell,
+  point_at_link, point_of, rows, rows_under, saved_project,
 }
 import ../rules/helpers as projects
-import ../rules/project { Answer, Link, Project }
+import ../rules/project { Answer, Link, Project, Strength }
 
 with test_tabs
 
@@ -17,6 +17,27 @@ test "a click paints a cell, another brush repaints it, and the same brush clear
   expect drawn_links(tab, ".strong") == ["C < A"]
   click_cell(tab, 2, 0)
   expect drawn_links(tab) == []
+}
+
+test "the number keys choose the brush, and a right click paints nothing" {
+  house = projects.dated_house()
+  tab = open_project(house)
+  for (key, strength) in [("1", Strength.weak), ("2", Strength.medium)] {
+    tab.press(key)
+    click_link(tab, "Survey", "Layout")
+    expect saved_project(tab).links.get(house.cell(4, 0)) == Link { strength }
+  }
+
+  tab.press("0")
+  click_link(tab, "Survey", "Layout")
+  expect saved_project(tab).links == house.links
+
+  tab.click("Medium")
+  point_at_link(tab, "Survey", "Layout")
+  tab.right_click(css(".board"))
+  expect saved_project(tab).links == house.links
+  click_link(tab, "Survey", "Layout")
+  expect saved_project(tab).links.size == 6
 }
 
 test "a click in the untangled grid paints the tasks that are shown there" {
@@ -165,11 +186,6 @@ test "a stroke off any side of a scrolled grid paints just the cells on its way 
   })
 
   expect saved_project(tab) == project
-}
-
-// Each toast's text, without the button that dismisses it.
-fn notices(tab: BrowserTab) -> List<Text> {
-  tab.texts(css(".toast")).map(it => it.replace(" ×", ""))
 }
 
 // A needs B, with wording, and C, which is ruled out, and D, with neither.

@@ -1,5 +1,6 @@
 import test_tabs { css, open_blank_tab, open_tab, wait }
-import ../helpers { click_cell, drawn_links, open_sketch, rows }
+import ../helpers { click_cell, drawn_links, open_project, open_sketch, rows }
+import ../rules/helpers as projects
 
 with test_tabs
 
@@ -57,6 +58,18 @@ test "whatever was left in a field, Undo and Redo each come back to it" {
     tab.click("Redo")
     expect tab.value(field) == text
   }
+}
+
+test "Undo goes back exactly 200 steps" {
+  set_time_limit(240s)
+  tab = open_project(projects.dated_house())
+  for _ in 0..201 { tab.click("Agreed: Layout without Structure") }
+  for _ in 0..200 {
+    expect tab.is_enabled("Undo")
+    tab.click("Undo")
+  }
+
+  expect tab.is_disabled("Undo") and tab.is_visible("1 of 2 agreed")
 }
 
 test "when the browser can't save, the page says so and goes on working" {

@@ -1,6 +1,7 @@
 import test_tabs { css, open_tab }
 import ../helpers {
-  backward_cells, cards, click_cell, drawn_links, open_project, open_sketch, rows,
+  backward_cells, caption, cards, click_cell, drawn_links, open_project, open_sketch, point_at_link,
+  rows,
 }
 import ../rules/helpers as projects
 
@@ -109,6 +110,15 @@ test "ruling a link out finds the next weakest, and allowing it again brings its
   tab.click("Allow again: A without C")
   expect tab.value("What A assumes about C") == "Two doors"
   expect tab.count(css(".ruled-out")) == 0
+}
+
+test "a link that's ruled out turns forward, and the caption explains its ring" {
+  tab = open_project(projects.dated_house())
+  tab.click("Can't assume: Layout without Structure")
+  expect rows(tab) == ["Structure", "Layout", "Services", "Survey", "Permit"]
+  point_at_link(tab, "Layout", "Structure")
+  expect caption(tab)
+    == "Layout needs Structure. This weak link flows forward. Its ring means that it can't be assumed."
 }
 
 test "a double click rules out only one link" {

@@ -1,5 +1,5 @@
 import test_tabs { BrowserTab, css, open_tab }
-import ../helpers { book, open_booking, open_project, open_schedule, saved_project }
+import ../helpers { book, go_to_year, open_booking, open_project, open_schedule, saved_project }
 import ../rules/helpers as projects
 
 with test_tabs
@@ -59,6 +59,20 @@ test "the message shows as the date is typed, and goes when it's mended" {
   expect tab.is_visible(out_of_range)
   tab.type("Booked date", "2099-12-31")
   expect not tab.is_visible(out_of_range)
+}
+
+test "a year that's half typed gets its message only at Save, and the dialog stays open" {
+  tab = open_booked()
+  open_booking(tab, "Survey")
+  go_to_year(tab, "Booked date")
+  for key in ["2", "0"] {
+    tab.press(key)
+    expect not tab.is_visible(out_of_range)
+  }
+
+  tab.click("Save")
+  expect tab.is_visible(out_of_range) and tab.is_visible("Booked date")
+  expect saved_project(tab).tasks[4].booking == parse_start("2027-01-18")
 }
 
 test "a date that's incomplete, or isn't saved, leaves the booking as it was" {

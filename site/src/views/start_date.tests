@@ -1,10 +1,12 @@
 import json
 import test_tabs { BrowserTab, css }
-import ../helpers { choose, give_days, open_project, open_schedule, saved_project }
+import ../helpers { choose, give_days, go_to_year, open_project, open_schedule, saved_project }
 import ../rules/calendar { parse_start }
 import ../rules/helpers as projects
 
 with test_tabs
+
+const refusal = "The start date must be from 2000 to 2099."
 
 test "a date counts at once, changes nothing else, and is one step to undo" {
   (date, finish) = each(("2000-01-01", "18 Jan 2000"), ("2099-12-31", "15 Jan 2100"))
@@ -22,9 +24,36 @@ test "a date that's out of range gets a message, and the one from before stays w
   tab = open_schedule(projects.dated_house())
   tab.type("Start date", each("1999-12-31", "2100-01-01", "0027-03-04"))
   tab.click("Strong")
-  expect tab.is_visible("The start date must be from 2000 to 2099.")
+  expect tab.is_visible(refusal)
   expect tab.value("Start date") == "2027-01-09"
   expect tab.texts(css(".finish")) == ["It finishes on 26 Jan 2027."]
+}
+
+test "a year that's typed a key at a time gets no message, counts once it's whole, and is one step" {
+  tab = open_schedule(projects.dated_house())
+  go_to_year(tab, "Start date")
+  for key in ["2", "0", "2", "8"] {
+    expect tab.texts(css(".finish")) == ["It finishes on 26 Jan 2027."]
+    tab.press(key)
+    expect not tab.is_visible(refusal)
+  }
+
+  expect tab.texts(css(".finish")) == ["It finishes on 25 Jan 2028."]
+  tab.click("Undo")
+  expect tab.value("Start date") == "2027-01-09" and tab.is_disabled("Undo")
+}
+
+test "a year that's left half typed gets its message only then, and leaves nothing to undo" {
+  tab = open_schedule(projects.dated_house())
+  go_to_year(tab, "Start date")
+  for key in ["2", "0"] {
+    tab.press(key)
+    expect not tab.is_visible(refusal)
+  }
+
+  tab.click("Strong")
+  expect tab.is_visible(refusal) and tab.value("Start date") == "2027-01-09"
+  expect tab.is_disabled("Undo")
 }
 
 test "the date is cleared by its button or in its field, and Undo brings it back" {
@@ -42,8 +71,6 @@ test "with a start date, the tab has a date wherever it had a day" {
   expect tab.texts(css(".timed"))[2]
     == "Structure Loop A 14 Jan 2027 to 20 Jan 2027, critical After 20 Jan 2027, check what Layout assumed."
 }
-
-const refusal = "The start date must be from 2000 to 2099."
 
 test "Undo goes past a refused date to the edit before it, and takes the message away" {
   tab = open_schedule(projects.dated_house())
