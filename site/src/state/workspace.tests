@@ -60,6 +60,15 @@ test "whatever was left in a field, Undo and Redo each come back to it" {
   }
 }
 
+test "a letter that's typed and deleted leaves a step only if it has changed the last order" {
+  tab = open_sketch(["."])
+  for has_last_order in [false, true] {
+    for title in ["Sketchy", "Sketch"] { tab.type("Project title", title) }
+    expect tab.is_disabled("Undo") == has_last_order
+    tab.reload()
+  }
+}
+
 test "Undo goes back exactly 200 steps" {
   set_time_limit(240s)
   tab = open_project(projects.dated_house())

@@ -99,12 +99,15 @@ test "a booking is cleared by its button, or by saving a blank" {
   expect saved_project(tab) == projects.dated_house()
 }
 
-test "a task that isn't ready by its booked day says so on the tab" {
+test "a task that isn't ready by its booked day says so on the tab, but not in the summary" {
   tab = open_booked()
   book(tab, "Permit", "2027-01-16")
   expect tab.texts(css(".timed"))[4]
     == "Permit 21 Jan 2027 to 26 Jan 2027, critical (misses its booking of 16 Jan 2027)"
   expect tab.count(css(".book.missed")) == 1 and tab.count(css(".book.met")) == 1
+  tab.click("Brief for the client")
+  expect tab.texts(css(".summary"))
+    == ["5 tasks in 2 stages, with 1 loop broken by 2 assumptions. It finishes on 26 Jan 2027."]
 }
 
 test "two tabs keep each other's bookings" {

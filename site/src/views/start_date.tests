@@ -1,5 +1,5 @@
 import json
-import test_tabs { BrowserTab, css }
+import test_tabs { BrowserTab, css, open_tab }
 import ../helpers { choose, give_days, go_to_year, open_project, open_schedule, saved_project }
 import ../rules/calendar { parse_start }
 import ../rules/helpers as projects
@@ -82,6 +82,34 @@ test "Undo goes past a refused date to the edit before it, and takes the message
   tab.click("Undo")
   expect saved_project(tab) == projects.dated_house()
   expect tab.value("Start date") == "2027-01-09" and not tab.is_visible(refusal)
+}
+
+test "the message outlasts an edit, but not another tab's, or an Undo that has nothing to undo" {
+  tab = open_schedule(projects.dated_house())
+  tab.type("Start date", "2100-01-01")
+  tab.click("Strong")
+  expect tab.is_visible(refusal)
+  if each(true, false) {
+    tab.press("ctrl+z")
+  } else {
+    tab.type("Project title", "Barn")
+    expect tab.is_visible(refusal)
+    open_tab("/").type("Project title", "Shed")
+  }
+
+  expect not tab.is_visible(refusal)
+}
+
+test "an impossible date clears the old one, and Undo brings it back" {
+  var project = projects.dated_house()
+  project.set_start_date(parse_start("2027-03-31"))
+  tab = open_schedule(project)
+  tab.focus("Start date")
+  for key in ["0", "4"] { tab.press(key) }
+  tab.click("Strong")
+  expect saved_project(tab).start_date is none and not tab.is_visible(refusal)
+  tab.click("Undo")
+  expect saved_project(tab) == project
 }
 
 type Next = undo | redo | undo_by_key | other_project | same_project

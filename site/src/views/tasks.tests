@@ -134,3 +134,13 @@ test "the message about a task's days doesn't pass to a new task that gets its i
   tab.press("enter")
   expect tab.count(css(".task")) == 1 and tab.count(css(".task p")) == 0
 }
+
+test "that message outlasts an Undo that has nothing to undo, but not an edit" {
+  tab = open_sketch(["."])
+  give_days(tab, 1, "0")
+  tab.click("Strong")
+  tab.press("ctrl+z")
+  expect tab.count(css(".task p")) == 1
+  tab.type("Project title", "Shed")
+  expect tab.count(css(".task p")) == 0
+}
