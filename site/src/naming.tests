@@ -3,7 +3,7 @@ import test_tabs { BrowserTab, css, wait }
 import ./helpers {
   caption, cards, grid_file, notices, open_project, point_at_cell, project_file, saved_project,
 }
-import ./rules/calendar { parse_start }
+import ./rules/calendar { parse_date }
 import ./rules/helpers as projects
 
 with test_tabs
@@ -69,7 +69,7 @@ test "the Schedule tab and a booking have the numbers, but the caption and a not
     == "Review (5) 18 Jan 2027 to 19 Jan 2027, 5 days spare (booked)"
   tasks = saved_project(tab).tasks
   expect tasks.map(task => task.name) == ["Layout", "Review", "Services", "Permit", "Review"]
-  expect tasks.map(task => task.booking) == [none, none, none, none, parse_start("2027-01-18")]
+  expect tasks.map(task => task.booking) == [none, none, none, none, parse_date("2027-01-18")]
 
   point_at_cell(tab, 1, 0)
   expect caption(tab) == "Review needs Layout. This strong link flows forward."

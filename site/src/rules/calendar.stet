@@ -1,14 +1,17 @@
 // The dates of working days, which are Monday to Friday, with no holidays.
 import time { Date }
 
-// When a project is to start, or a task that's booked.
-pub type StartDate = Date where 2000 <= it.year <= 2099
+pub const first_year = 2000
+pub const last_year = 2099
+
+// A date that a project can hold, as its start date or as a task's booking.
+pub type ProjectDate = Date where first_year <= it.year <= last_year
 
 // Reads a date such as "2027-01-09".
-pub fn parse_start(text: Str) -> StartDate? { StartDate.of(try Date.parse(text)) }
+pub fn parse_date(text: Str) -> ProjectDate? { ProjectDate.of(try Date.parse(text)) }
 
 // Day 1 is the first weekday on or after the start.
-pub fn date_of(start: StartDate, day: Int) -> Date {
+pub fn date_of(start: ProjectDate, day: Int) -> Date {
   require 1 <= day <= 1_000_000
 
   claim result.weekday() <= 5 and result.day_number() >= start.day_number()
@@ -29,7 +32,7 @@ pub spec fn booked_day(date: Date) -> Int {
 }
 
 // The number of the date's working day, or the Monday after's. It's under 1 if that's before day 1.
-pub fn day_of(start: StartDate, date: StartDate) -> Int {
+pub fn day_of(start: ProjectDate, date: ProjectDate) -> Int {
   claim if result >= 1 {
     date_of(start, result).day_number() == booked_day(date)
   } else {
@@ -42,7 +45,7 @@ pub fn day_of(start: StartDate, date: StartDate) -> Int {
 
 // Each working day comes after the one before, and no weekday is left out between them, or between
 // the start and day 1.
-pub proof fn no_weekday_is_skipped(start: StartDate, day: Int, date: Date) {
+pub proof fn no_weekday_is_skipped(start: ProjectDate, day: Int, date: Date) {
   require 1 <= day < 1_000_000 and date.weekday() <= 5
   claim date_of(start, day).day_number() < date_of(start, day + 1).day_number()
   claim not (start.day_number() <= date.day_number() < date_of(start, 1).day_number())

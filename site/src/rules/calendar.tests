@@ -1,4 +1,4 @@
-fn on(text: Str) -> StartDate { parse_start(text) else panic("it's no start date") }
+fn on(text: Str) -> ProjectDate { parse_date(text) else panic("it's no date in range") }
 
 test "day 1 is the start, or else the Monday after it" {
   starts = ["2027-01-08", "2027-01-09", "2027-01-10", "2027-01-11"]

@@ -1,6 +1,6 @@
 import json { Json }
 import random
-import ./calendar { StartDate, parse_start }
+import ./calendar { ProjectDate, parse_date }
 import ./plan { untangle }
 import ./project { Answer, Cell, Days, Link, Project, Strength, Task }
 
@@ -81,7 +81,7 @@ pub fn timed_house() -> Project { with_days(house(), [3, 5, 2, 4, 2]) }
 // It starts on Saturday 9 January 2027.
 pub fn dated_house() -> Project {
   var project = timed_house()
-  project.set_start_date(parse_start("2027-01-09"))
+  project.set_start_date(parse_date("2027-01-09"))
   project
 }
 
@@ -109,11 +109,11 @@ pub fn timed_tangle(seed: u16) -> Project {
 // the start to 29 after.
 pub fn booked_tangle(seed: u16) -> Project {
   var rng = random.new(seed), project = timed_tangle(seed)
-  start = parse_start("2027-12-{10 + rng.below(7)}") else panic("it's in range")
+  start = parse_date("2027-12-{10 + rng.below(7)}") else panic("it's in range")
   project.set_start_date(start)
   for id in project.tasks.map(task => task.id) {
     date = start.plus_days(rng.below(40) - 10) else panic("it's in range")
-    if rng.below(2) == 0 { project.set_booking(id, StartDate.of(date)) }
+    if rng.below(2) == 0 { project.set_booking(id, ProjectDate.of(date)) }
   }
 
   project

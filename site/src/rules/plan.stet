@@ -114,7 +114,7 @@ pub fn untangle(project: Project) -> Plan {
   claim every own in result.groups { is_earliest(result.groups, result.marks, own) }
 
   // What follows can't see the days, the bookings or the start date, so they can't change the plan.
-  grid = project.without_days()
+  grid = project.without_timing()
   prove needs_of(grid) == needs_of(project)
   prove unagreed_needs_of(grid) == unagreed_needs_of(project)
   prove refused_needs_of(grid) == refused_needs_of(project)
@@ -215,7 +215,7 @@ pub proof fn reopens_the_same(project: Project) {
 
 // Days, bookings and the start date never change the working order, boxes, stages or which links
 // are assumed.
-pub proof fn days_change_no_plan(before: Project, after: Project) {
-  require identical(after.without_days(), before.without_days())
+pub proof fn timing_changes_no_plan(before: Project, after: Project) {
+  require identical(after.without_timing(), before.without_timing())
   claim untangle(after) == untangle(before)
 }

@@ -1,7 +1,7 @@
 // What a project lead writes down: the tasks, and who needs whose results.
 import json { Json }
 import unicode
-import ./calendar { StartDate }
+import ./calendar { ProjectDate }
 
 // A larger grid can't be read on a screen.
 pub const max_tasks = 80
@@ -29,7 +29,7 @@ pub const max_days = 999
 // How many working days a task takes.
 pub type Days = Int where 1 <= it <= max_days
 
-pub data Task { key id: Int, name: Text, days: Days? = none, booking: StartDate? = none }
+pub data Task { key id: Int, name: Text, days: Days? = none, booking: ProjectDate? = none }
 
 pub const unnamed = "Unnamed task"
 
@@ -46,7 +46,7 @@ pub type Project {
   pub title: Text,
   pub readonly tasks: List<Task>,
   pub readonly links: Map<Cell, Link>,
-  pub readonly start_date: StartDate? = none,
+  pub readonly start_date: ProjectDate? = none,
   last_order: List<Int>? = none,
 } where tasks.size <= max_tasks
   // No two tasks have the same id.
@@ -118,8 +118,9 @@ pub fn Project.has_contents_of(self, other: Project) -> Bool {
     and @start_date == other.start_date
 }
 
-// The project with no days, bookings or start date. Its plan is worked out from this alone.
-pub fn Project.without_days(self) -> Project {
+// A project's *timing* is its days, its bookings and its start date. Its plan is worked out from
+// the rest alone.
+pub fn Project.without_timing(self) -> Project {
   claim never panics
 
   tasks = @tasks.map(task => Task { ..task, days: none, booking: none })
@@ -161,24 +162,24 @@ pub fn Project.rename_task(edit self, id: Int, name: Str) {
 
 pub fn Project.set_days(edit self, id: Int, days: Days?) {
   claim @tasks == (old @tasks).map(task => if task.id == id { Task { ..task, days } } else { task })
-  claim identical(@without_days(), (old self).without_days()) and @start_date == old @start_date
+  claim identical(@without_timing(), (old self).without_timing()) and @start_date == old @start_date
 
   index = @index_of(id) else return
   @tasks[index].days = days
 }
 
-pub fn Project.set_booking(edit self, id: Int, booking: StartDate?) {
+pub fn Project.set_booking(edit self, id: Int, booking: ProjectDate?) {
   claim @tasks
     == (old @tasks).map(task => if task.id == id { Task { ..task, booking } } else { task })
-  claim identical(@without_days(), (old self).without_days()) and @start_date == old @start_date
+  claim identical(@without_timing(), (old self).without_timing()) and @start_date == old @start_date
 
   index = @index_of(id) else return
   @tasks[index].booking = booking
 }
 
-pub fn Project.set_start_date(edit self, date: StartDate?) {
+pub fn Project.set_start_date(edit self, date: ProjectDate?) {
   claim @start_date == date and @tasks == old @tasks
-  claim identical(@without_days(), (old self).without_days())
+  claim identical(@without_timing(), (old self).without_timing())
 
   @start_date = date
 }

@@ -1,5 +1,5 @@
 import json
-import ./calendar { parse_start }
+import ./calendar { parse_date }
 
 fn three_tasks() -> Project {
   var project = Project("Shed")
@@ -63,7 +63,7 @@ type Edit =
   | add(Text)
   | rename(Id, Text)
   | estimate(Id, Days?)
-  | book(Id, StartDate?)
+  | book(Id, ProjectDate?)
   | move(Id, Id?)
   | remove(Id)
   | paint(Id, Id, Strength?)
@@ -120,7 +120,7 @@ test "a file is read only if its days are whole numbers from 1 to 999" {
 
 test "a task's booking stays with it when it's renamed, moved or given days, and goes when it does" {
   var project = three_tasks()
-  booking = parse_start("2027-01-16")
+  booking = parse_date("2027-01-16")
   project.set_booking(2, booking)
   project.rename_task(2, "Frame")
   project.move_task(2, 1)

@@ -1,5 +1,5 @@
 // When each task runs, in working days that count from 1. Tasks are known by their places.
-import ./calendar { StartDate, booked_day, date_of, date_text, day_of }
+import ./calendar { ProjectDate, booked_day, date_of, date_text, day_of }
 import ./marks { Mark, follows }
 import ./outline { groups_are_apart }
 import ./plan { Plan }
@@ -7,7 +7,7 @@ import ./project { Project }
 import ./reach { Relation }
 
 // Whether a task starts on its booked day. Without a start date, every task is unbooked.
-pub type Booking = unbooked | met | missed(StartDate)
+pub type BookingStatus = unbooked | met | missed(ProjectDate)
 
 // The days on which a task is worked on, and how many it could overrun without moving the finish.
 pub data Bar {
@@ -16,18 +16,18 @@ pub data Bar {
   last: Int,
   spare: Int,
   has_estimate: Bool,
-  booking: Booking,
+  booking_status: BookingStatus,
 }
 
 pub fn Bar.is_critical(self) -> Bool { @spare == 0 }
 
 // Such as "critical", or "1 day spare (no estimate) (booked)".
 pub fn Bar.remark(self) -> Text {
-  claim result.ends_with("(booked)") == (@booking == :met)
+  claim result.ends_with("(booked)") == (@booking_status == :met)
 
   spare = if @is_critical() { "critical" } else { "{count_days(@spare)} spare" }
   remark = if @has_estimate { spare } else { "{spare} (no estimate)" }
-  match @booking {
+  match @booking_status {
     :unbooked => remark
     :met => "{remark} (booked)"
     :missed(date) => "{remark} (misses its booking of {date_text(date)})"
@@ -37,7 +37,11 @@ pub fn Bar.remark(self) -> Text {
 pub fn count_days(count: Int) -> Text { count.with_noun("day", "days") }
 
 // `bars` has one for each task, in working order.
-pub type Schedule { pub readonly bars: List<Bar>, pub readonly finish: Int, start_date: StartDate? }
+pub type Schedule {
+  pub readonly bars: List<Bar>,
+  pub readonly finish: Int,
+  start_date: ProjectDate?,
+}
   // The project finishes when its last task does.
   claim any bar in @bars { bar.last == @finish }
   claim every place, bar in @bars {
@@ -89,8 +93,9 @@ pub fn schedule_of(project: Project, plan: Plan) -> Schedule? {
     it.start_date == project.start_date and every place, bar in it.bars {
       match (project.start_date, project.tasks[plan.order[place]].booking) {
         (some(start), some(date)) => bar.first >= day_of(start, date)
-          and bar.booking == if bar.first == day_of(start, date) { :met } else { :missed(date) }
-        else => bar.booking == :unbooked
+          and bar.booking_status
+            == if bar.first == day_of(start, date) { :met } else { :missed(date) }
+        else => bar.booking_status == :unbooked
       }
     }
   }
@@ -98,7 +103,7 @@ pub fn schedule_of(project: Project, plan: Plan) -> Schedule? {
   // Nor does it start later than it has to, unless that's its booked day.
   claim if result is some(it) {
     every bar in it.bars {
-      bar.first == 1 or bar.booking == :met or any other in it.bars {
+      bar.first == 1 or bar.booking_status == :met or any other in it.bars {
         waits_for(plan, bar.place, other.place) and bar.first == other.last + 1
       }
     }
@@ -129,8 +134,8 @@ pub fn schedule_of(project: Project, plan: Plan) -> Schedule? {
   estimates = plan.order.map(task => project.tasks[task].days)
   days: List<Int> = estimates.map(estimate => estimate else 1)
   waits = waits_of(plan)
-  bookings = plan.order.map(task => project.tasks[task].booking)
-  earliest = bookings.map(booking => earliest_day(project.start_date, booking))
+  booked = plan.order.map(task => booked_for(project.start_date, project.tasks[task].booking))
+  earliest = booked.map(it => max(1, it?.day else 1))
   firsts = first_days(waits, days, earliest)
   lasts = List.filled_by(days.size, place => firsts[place] + days[place] - 1)
   finish = lasts.max() else panic("some task has days")
@@ -145,7 +150,7 @@ pub fn schedule_of(project: Project, plan: Plan) -> Schedule? {
     last: lasts[place],
     spare: deadlines[place] - lasts[place],
     has_estimate: estimates[place] is not none,
-    booking: outcome(project.start_date, bookings[place], firsts[place]),
+    booking_status: status_of(booked[place], firsts[place]),
   })
 
   Schedule { bars, finish, start_date: project.start_date }
@@ -256,17 +261,20 @@ fn awaited(plan: Plan, mark: Mark) -> (Int, Int) {
   if group.holds(mark.row) { (mark.column, mark.column + 1) } else { (group.start, group.end) }
 }
 
-// The day on which a task would start if it waited for nothing.
-fn earliest_day(start_date: StartDate?, booking: StartDate?) -> Int {
-  (some(start), some(date)) = (start_date, booking) else return 1
-  max(1, day_of(start, date))
+// A booking that counts, with the number of its working day, which is under 1 before day 1.
+data Booked { date: ProjectDate, day: Int }
+
+fn booked_for(start_date: ProjectDate?, booking: ProjectDate?) -> Booked? {
+  date = try booking
+  Booked { date, day: day_of(try start_date, date) }
 }
 
-fn outcome(start_date: StartDate?, booking: StartDate?, first: Int) -> Booking {
-  (some(start), some(date)) = (start_date, booking) else return :unbooked
-  if first == day_of(start, date) { :met } else { :missed(date) }
+fn status_of(booked: Booked?, first: Int) -> BookingStatus {
+  it = booked else return :unbooked
+  if first == it.day { :met } else { :missed(it.date) }
 }
 
+// `earliest` has the day on which each task would start if it waited for nothing.
 fn first_days(waits: Relation, days: [Int], earliest: [Int]) -> List<Int> {
   proved require waits.size() == days.size == earliest.size
   claim result.size == days.size

@@ -1,4 +1,4 @@
-import ./calendar { parse_start }
+import ./calendar { parse_date }
 import ./helpers {
   booked_tangle, dated_house, house, longest, sketch, timed_house, timed_tangle, with_days,
 }
@@ -52,7 +52,7 @@ test "each task's days and spare days are those of a project that's run a day at
   for place, id in model.order {
     bar = schedule.bars[place]
     expect (bar.first, bar.last) == spans[id]
-    expect (bar.booking == :met) == (model.booked.get(id) == bar.first)
+    expect (bar.booking_status == :met) == (model.booked.get(id) == bar.first)
     expect model.finish_if_overrun(id, bar.spare) == schedule.finish
     expect model.finish_if_overrun(id, bar.spare + 1) > schedule.finish
   }
@@ -62,7 +62,7 @@ test "each task's days and spare days are those of a project that's run a day at
 fn line_if_booked(name: Str, date: Str) -> Text {
   var project = dated_house()
   index = project.tasks.find_where(task => task.name == name) else panic("there's no {name}")
-  project.set_booking(project.tasks[index].id, parse_start(date))
+  project.set_booking(project.tasks[index].id, parse_date(date))
   schedule = scheduled(project)
   bar = schedule.bars[untangle(project).order.find(index) else panic("each task has a place")]
   "{schedule.span(bar)}, {bar.remark()}"
@@ -89,14 +89,14 @@ test "without a start date, bookings do nothing" (seed: u16) {
 
 test "a booking makes no schedule by itself" {
   var project = with_days(dated_house(), [0, 0, 0, 0, 0])
-  project.set_booking(5, parse_start("2027-01-18"))
+  project.set_booking(5, parse_date("2027-01-18"))
   expect schedule_of(project, untangle(project)) is none
 }
 
 test "the longest project can be booked for the last day of the range" {
   var project = longest()
-  project.set_start_date(parse_start("2000-01-01"))
-  project.set_booking(1, parse_start("2099-12-31"))
+  project.set_start_date(parse_date("2000-01-01"))
+  project.set_booking(1, parse_date("2099-12-31"))
   schedule = scheduled(project)
   expect schedule.day(schedule.bars[0].first) == "31 Dec 2099"
   expect schedule.day(schedule.finish) == "3 May 2406"

@@ -1,7 +1,7 @@
 // The open project, which is saved in the browser, and the plan that follows from it.
 import storage
 import extra/undo
-import ../rules/calendar { StartDate }
+import ../rules/calendar { ProjectDate }
 import ../rules/examples { Example }
 import ../rules/marks { marks }
 import ../rules/names { names_of }
@@ -63,9 +63,9 @@ pub fn open(project: Project) {
 // These three leave the last order as it is, since a search from a newer one might move rows.
 pub fn set_days(id: Int, days: Days?) { save(it => it.set_days(id, days), none) }
 
-pub fn set_booking(id: Int, date: StartDate?) { save(it => it.set_booking(id, date), none) }
+pub fn set_booking(id: Int, date: ProjectDate?) { save(it => it.set_booking(id, date), none) }
 
-pub fn set_start_date(date: StartDate?) { save(it => it.set_start_date(date), :start_date) }
+pub fn set_start_date(date: ProjectDate?) { save(it => it.set_start_date(date), :start_date) }
 
 // Makes a change as one step to undo. Typing that goes on in the same `field` joins the last step.
 fn save(make_change: pure fn(edit Project), field: Field?) {

@@ -1,24 +1,24 @@
 // The button on a task's line that books it for a date, and the dialog that it opens.
 import icons { Icon }
 import widgets/dialog
-import ../rules/calendar { StartDate, parse_start }
+import ../rules/calendar { ProjectDate, parse_date }
 import ../rules/project { Task }
-import ../rules/schedule { Booking }
+import ../rules/schedule { BookingStatus }
 import ../state/workspace
 
-pub view BookingButton(task: Task, booking: Booking) {
+pub view BookingButton(task: Task, status: BookingStatus) {
   var is_open = false
-  is_booked = booking != :unbooked
+  is_booked = status != :unbooked
 
   <button
     class="ghost icon small book"
-    class.met={booking == :met}
-    class.missed={booking is :missed(_)}
+    class.met={status == :met}
+    class.missed={status is :missed(_)}
     aria-label={if is_booked { "Change the booking of {task.name}" } else { "Book {task.name}" }}
     data-tip={if is_booked { "Change or clear the booking" } else { "Book for a date" }}
     on.click={@is_open = true}
   >
-    match booking {
+    match status {
       :unbooked => <Icon name={icons.calendar_plus}/>
       :met => <Icon name={icons.calendar_check}/>
       :missed(_) => <Icon name={icons.calendar_x}/>
@@ -33,13 +33,13 @@ view BookingDialog(task: Task, on.close) {
   var text = task.booking.map(date => "{date}") else ""
   var is_refused = false
 
-  fn store(booking: StartDate?) {
+  fn store(booking: ProjectDate?) {
     workspace.set_booking(task.id, booking)
     on.close()
   }
 
   <dialog.Dialog class="booking" aria-label="Booking" on.close={on.close()}>
-    <form on.submit={if not is_out_of_range(@text) { store(parse_start(@text)) }}>
+    <form on.submit={if not is_out_of_range(@text) { store(parse_date(@text)) }}>
       <h2>"Book {task.name}"</h2>
       <label>
         "Booked date"
@@ -76,4 +76,4 @@ view BookingDialog(task: Task, on.close) {
   </dialog.Dialog>
 }
 
-fn is_out_of_range(text: Str) -> Bool { not text.is_empty() and parse_start(text) is none }
+fn is_out_of_range(text: Str) -> Bool { not text.is_empty() and parse_date(text) is none }

@@ -9,7 +9,7 @@ const out_of_range = "The booked date must be from 2000 to 2099."
 // The example of five tasks, with Survey booked for 18 January 2027.
 fn open_booked() -> BrowserTab {
   var project = projects.dated_house()
-  project.set_booking(5, parse_start("2027-01-18"))
+  project.set_booking(5, parse_date("2027-01-18"))
   open_schedule(project)
 }
 
@@ -25,7 +25,7 @@ test "a booking changes nothing else, and is one step to undo" {
   before = saved_project(tab)
   book(tab, "Survey", "2027-02-06")
   var project = copy before
-  project.set_booking(5, parse_start("2027-02-06"))
+  project.set_booking(5, parse_date("2027-02-06"))
   expect saved_project(tab) == project and tab.count(css("dialog[open]")) == 0
   expect tab.texts(css(".timed"))[4] == "Survey 8 Feb 2027 to 9 Feb 2027, critical (booked)"
   tab.click("Undo")
@@ -72,7 +72,7 @@ test "a year that's half typed gets its message only at Save, and the dialog sta
 
   tab.click("Save")
   expect tab.is_visible(out_of_range) and tab.is_visible("Booked date")
-  expect saved_project(tab).tasks[4].booking == parse_start("2027-01-18")
+  expect saved_project(tab).tasks[4].booking == parse_date("2027-01-18")
 }
 
 test "a date that's incomplete, or isn't saved, leaves the booking as it was" {

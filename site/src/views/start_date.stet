@@ -1,9 +1,9 @@
 // The field for the project's start date.
-import ../rules/calendar { StartDate, parse_start }
+import ../rules/calendar { ProjectDate, parse_date }
 import ../state/workspace
 
 // What's in the field, and the date that the project had before that was typed.
-data Typing { text: Text, before: StartDate? }
+data Typing { text: Text, before: ProjectDate? }
 
 // A date counts at once, so that one that's picked from the calendar shows. But it's typed a part
 // at a time, so if it ends up out of range, the one from before comes back.
@@ -22,7 +22,7 @@ pub view StartDateField() {
   fn enter(text: Str) {
     before = if @typing is some(it) { it.before } else { workspace.project.start_date }
     @typing = Typing { text, before }
-    workspace.set_start_date(if is_valid(text) { parse_start(text) } else { before })
+    workspace.set_start_date(if is_valid(text) { parse_date(text) } else { before })
 
     // A year that's half typed begins with 0.
     @is_refused = not is_valid(text) and not text.starts_with("0")
@@ -64,4 +64,4 @@ pub view StartDateField() {
   </div>
 }
 
-fn is_valid(text: Str) -> Bool { text.is_empty() or parse_start(text) is not none }
+fn is_valid(text: Str) -> Bool { text.is_empty() or parse_date(text) is not none }

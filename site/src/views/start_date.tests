@@ -1,7 +1,7 @@
 import json
 import test_tabs { BrowserTab, css, open_tab }
 import ../helpers { choose, give_days, go_to_year, open_project, open_schedule, saved_project }
-import ../rules/calendar { parse_start }
+import ../rules/calendar { parse_date }
 import ../rules/helpers as projects
 
 with test_tabs
@@ -13,7 +13,7 @@ test "a date counts at once, changes nothing else, and is one step to undo" {
   tab = open_schedule(projects.dated_house())
   var project = saved_project(tab)
   tab.type("Start date", date)
-  project.set_start_date(parse_start(date))
+  project.set_start_date(parse_date(date))
   expect tab.texts(css(".finish")) == ["It finishes on {finish}."] and saved_project(tab) == project
   tab.click("Undo")
   expect tab.value("Start date") == "2027-01-09" and tab.is_disabled("Undo")
@@ -78,7 +78,7 @@ test "Undo goes past a refused date to the edit before it, and takes the message
   tab.click("Schedule")
   tab.type("Start date", "2100-01-01")
   tab.click("Strong")
-  expect tab.is_visible(refusal) and saved_project(tab).start_date == parse_start("2027-01-09")
+  expect tab.is_visible(refusal) and saved_project(tab).start_date == parse_date("2027-01-09")
   tab.click("Undo")
   expect saved_project(tab) == projects.dated_house()
   expect tab.value("Start date") == "2027-01-09" and not tab.is_visible(refusal)
@@ -102,7 +102,7 @@ test "the message outlasts an edit, but not another tab's, or an Undo that has n
 
 test "an impossible date clears the old one, and Undo brings it back" {
   var project = projects.dated_house()
-  project.set_start_date(parse_start("2027-03-31"))
+  project.set_start_date(parse_date("2027-03-31"))
   tab = open_schedule(project)
   tab.focus("Start date")
   for key in ["0", "4"] { tab.press(key) }

@@ -51,7 +51,7 @@ view Row(schedule: Schedule, scale: Scale, bar: Bar) {
   >
     <div class="heading">
       if workspace.project.start_date is not none {
-        <BookingButton key={task.id} task={task} booking={bar.booking}/>
+        <BookingButton key={task.id} task={task} status={bar.booking_status}/>
       }
       <p class="name">
         <span>{task.name}</span>
