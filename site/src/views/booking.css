@@ -4,6 +4,5 @@
 .book.missed { color: var(--backward-text) }
 
 .booking { width: min(22rem, 100vw - 2rem) }
-h2, p { margin: 0; overflow-wrap: anywhere }
-p { color: var(--backward-text); font-size: 0.86rem }
+h2 { margin: 0; overflow-wrap: anywhere }
 .clear { margin-inline-end: auto }

@@ -5,6 +5,7 @@ import ../rules/calendar { ProjectDate, parse_date }
 import ../rules/project { Task }
 import ../rules/schedule { BookingStatus }
 import ../state/workspace
+import ./date_input { DateInput, RangeMessage, field_text, is_out_of_range, is_refused_at_once }
 
 pub view BookingButton(task: Task, status: BookingStatus) {
   var is_open = false
@@ -30,7 +31,7 @@ pub view BookingButton(task: Task, status: BookingStatus) {
 // A date is typed a part at a time, so nothing is stored until it's saved. Otherwise a date that's
 // refused would leave a half-typed one behind, and the task's line would move while it's typed.
 view BookingDialog(task: Task, on.close) {
-  var text = task.booking.map(date => "{date}") else ""
+  var text = field_text(task.booking)
   var is_refused = false
 
   fn store(booking: ProjectDate?) {
@@ -43,17 +44,12 @@ view BookingDialog(task: Task, on.close) {
       <h2>"Book {task.name}"</h2>
       <label>
         "Booked date"
-        <input
-          type="date"
-          min="2000-01-01"
-          max="2099-12-31"
+        <DateInput
           autofocus
           value={@text}
           on.input={
             @text = value
-
-            // A year that's half typed begins with 0.
-            @is_refused = is_out_of_range(value) and not value.starts_with("0")
+            @is_refused = is_refused_at_once(value)
           }
           on.invalid={
             // The browser's own message is left for a date that's incomplete or impossible.
@@ -62,9 +58,7 @@ view BookingDialog(task: Task, on.close) {
           }
         />
       </label>
-      if @is_refused {
-        <p role="alert">"The booked date must be from 2000 to 2099."</p>
-      }
+      if @is_refused { <RangeMessage subject="booked date"/> }
       <footer>
         if task.booking is not none {
           <button type="button" class="clear" on.click={store(none)}>"Clear booking"</button>
@@ -75,5 +69,3 @@ view BookingDialog(task: Task, on.close) {
     </form>
   </dialog.Dialog>
 }
-
-fn is_out_of_range(text: Str) -> Bool { not text.is_empty() and parse_date(text) is none }

@@ -1,6 +1,7 @@
 // The field for the project's start date.
 import ../rules/calendar { ProjectDate, parse_date }
 import ../state/workspace
+import ./date_input { DateInput, RangeMessage, field_text, is_out_of_range, is_refused_at_once }
 
 // What's in the field, and the date that the project had before that was typed.
 data Typing { text: Text, before: ProjectDate? }
@@ -22,24 +23,20 @@ pub view StartDateField() {
   fn enter(text: Str) {
     before = if @typing is some(it) { it.before } else { workspace.project.start_date }
     @typing = Typing { text, before }
-    workspace.set_start_date(if is_valid(text) { parse_date(text) } else { before })
-
-    // A year that's half typed begins with 0.
-    @is_refused = not is_valid(text) and not text.starts_with("0")
+    workspace.set_start_date(if is_out_of_range(text) { before } else { parse_date(text) })
+    @is_refused = is_refused_at_once(text)
   }
 
   fn leave() {
-    if @typing.take() is some(it) { @is_refused = not is_valid(it.text) }
+    if @typing.take() is some(it) { @is_refused = is_out_of_range(it.text) }
   }
 
   <div class="start">
     <label>
       "Start date"
-      <input
-        type="date"
-        min="2000-01-01"
-        max="2099-12-31"
-        value={@typing?.text else workspace.project.start_date.map(date => "{date}") else ""}
+      <DateInput
+        class="date"
+        value={@typing?.text else field_text(workspace.project.start_date)}
         on.input={enter(value)}
         on.blur={leave()}
       />
@@ -58,10 +55,6 @@ pub view StartDateField() {
         "Clear"
       </button>
     }
-    if @is_refused {
-      <p role="alert">"The start date must be from 2000 to 2099."</p>
-    }
+    if @is_refused { <RangeMessage subject="start date"/> }
   </div>
 }
-
-fn is_valid(text: Str) -> Bool { text.is_empty() or parse_date(text) is not none }
