@@ -1,5 +1,6 @@
-// What the backward links of a box cost in each order, and what the searches claim of an order.
-import ./project { max_tasks }
+// What it costs to replace a link with an assumption, what the backward links of a box cost in each
+// order, and what the searches claim of an order.
+import ./project { Link, Strength, max_tasks }
 import ./reach { Relation, reaches }
 
 // A full grid of these adds up without overflow.
@@ -12,6 +13,23 @@ pub const cost_unit = max_tasks * max_tasks
 pub const refused_units = 1_000_000
 
 pub type Cost = Int where 0 <= it <= max_cost
+
+// An assumption that the client has agreed to is nearly free: a full grid of them costs less than
+// one weak link that isn't agreed.
+pub fn link_cost(link: Link) -> Cost {
+  if link.answer == :agreed { 1 } else { cost_unit * undiscounted_cost(link) }
+}
+
+// How many units a link costs until it's agreed.
+pub fn undiscounted_cost(link: Link) -> Cost {
+  if link.answer == :refused { refused_units } else { weight(link.strength) }
+}
+
+table weight(strength: Strength) -> Int {
+  :weak   => 1
+  :medium => 3
+  :strong => 9
+}
 
 // `rows[task][source]` is the cost of doing `task` before `source`, which is 0 if it doesn't need
 // it.

@@ -2,8 +2,8 @@
 part proofs/exact_order
 
 import ./costs { Costs, cost_of, has_no_self_links, is_cheapest, is_order, max_cost, price }
+import ./indexes { indexes }
 import ./project { max_tasks }
-import ./sequence { indexes }
 
 // The exact search doubles in time with each task, and it runs after every stroke of the brush.
 pub const exact_limit = 12

@@ -1,5 +1,5 @@
 // Lines the tasks up by stage, and cuts that line into boxes.
-import ./sequence { indexes }
+import ./indexes { indexes }
 
 // The tasks at the places `start..end`. It's a box, or else one task that's in no circle.
 pub data Group { key start: Size, end: Size, stage: Int }

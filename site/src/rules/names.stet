@@ -1,8 +1,8 @@
 // What the cards, the work order and the brief call each task, so that no two can be confused.
 import unicode
 import ./direction { isolated }
+import ./indexes { indexes }
 import ./project { Project, Task, max_tasks, unnamed }
-import ./sequence { indexes }
 
 // The project's tasks, in the same order, under those names.
 pub type Names { pub readonly tasks: List<Task> }

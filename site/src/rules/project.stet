@@ -6,10 +6,10 @@ import ./calendar { ProjectDate }
 // A larger grid can't be read on a screen.
 pub const max_tasks = 80
 
-pub table Strength | label: Str | weight: Int {
-  weak             | "Weak"     | 1
-  medium           | "Medium"   | 3
-  strong           | "Strong"   | 9
+pub table Strength | label: Str {
+  weak             | "Weak"
+  medium           | "Medium"
+  strong           | "Strong"
 }
 
 // What the client has said about replacing a link with an assumption.

@@ -1,13 +1,14 @@
-// What it costs to replace a link with an assumption, and so which task of a box goes first.
+// Which task of each box goes first, given what its links cost.
 part proofs/ranks
 
 import ./costs {
-  Cost, Costs, assumes_only_on_circles, cost_unit, followers_of, is_order, is_tight, needs_any,
-  price, refused_units,
+  Cost, Costs, assumes_only_on_circles, cost_unit, followers_of, is_order, is_tight, link_cost,
+  needs_any, price, refused_units, undiscounted_cost,
 }
+import ./indexes { indexes }
 import ./project { Cell, Link, Project, max_tasks }
 import ./reach { Relation, links_are_chains, reaches }
-import ./sequence { best_order, indexes }
+import ./sequence { best_order }
 
 // Which task needs which by a link that isn't agreed, whether it's open or ruled out.
 pub fn unagreed_needs_of(project: Project) -> Relation {
@@ -149,7 +150,7 @@ fn rank_box(
   claim assumes_only_circles_of(refused, leader_of, rank_of, leader)
 
   members = box_of(leader_of, leader)
-  costs = costs_within(project, members, cost)
+  costs = costs_within(project, members, link_cost)
   undiscounted = costs_within(project, members, undiscounted_cost)
   (unagreed_within, refused_within) = (unagreed.among(members), refused.among(members))
   last = last_order_within(project, members)
@@ -203,14 +204,4 @@ fn costs_within(project: Project, members: [Size], cost_of: fn(Link) -> Cost) ->
     link = project.links.get(project.cell(members[a], members[b])) else return 0
     cost_of(link)
   })
-}
-
-// An assumption that the client has agreed to is nearly free: a full grid of them costs less than
-// one weak link that isn't agreed.
-fn cost(link: Link) -> Cost {
-  if link.answer == :agreed { 1 } else { cost_unit * undiscounted_cost(link) }
-}
-
-fn undiscounted_cost(link: Link) -> Cost {
-  if link.answer == :refused { refused_units } else { 10 * link.strength.weight }
 }

@@ -8,6 +8,7 @@ import ./costs {
   has_no_self_links, has_to_assume, is_cheapest, is_order, is_part, is_tight, price, refused_units,
 }
 import ./exact_order { exact_limit, exact_order }
+import ./indexes { indexes }
 import ./polish { cheapest_is_tight, is_improved, polished, settled }
 import ./project { max_tasks }
 import ./reach { Relation, chains_join_at, links_are_chains, reaches }
@@ -215,10 +216,4 @@ fn greedy_order(costs: Costs) -> List<Size> {
   }
 
   order
-}
-
-pub fn indexes(size: Size) -> List<Size> {
-  claim result.size == size and every at, index in result { index == at }
-
-  List.filled_by(size, index => Size(index))
 }

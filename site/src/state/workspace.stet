@@ -3,12 +3,12 @@ import storage
 import extra/undo
 import ../rules/calendar { ProjectDate }
 import ../rules/examples { Example }
+import ../rules/indexes { indexes }
 import ../rules/marks { marks }
 import ../rules/names { names_of }
 import ../rules/plan { untangle }
 import ../rules/project { Answer, Cell, Days, Project }
 import ../rules/schedule { schedule_of }
-import ../rules/sequence { indexes }
 import ../rules/spots { Spot }
 
 const max_undo_steps = 200
