@@ -6,11 +6,9 @@ import ./groups { Group, Standing, are_end_to_end, are_in_stages, cut, is_whole,
 import ./marks {
   Mark, are_row_by_row, follows, have_one_place_each, is_faithful, is_order_of, marks,
 }
+import ./needs { needs_of }
 import ./project { Cell, Project }
-import ./ranks {
-  assumes_only_as_needed, assumes_only_circles_of, builds_on, has_link, ranks, refused_needs_of,
-  unagreed_needs_of,
-}
+import ./ranks { assumes_only_as_needed, assumes_only_circles_of, builds_on, has_link, ranks }
 import ./reach { Chain, Relation, closure, leads, reaches }
 import ./stages { leaders, stages }
 
@@ -36,20 +34,8 @@ pub type Plan {
   // forward, so it closes a circle that no other assumption breaks.
   claim every mark in @assumptions { follows(@marks, mark.column, mark.row) }
 
-// Which task needs which directly, by their indexes.
-pub fn needs_of(project: Project) -> Relation {
-  claim result.size() == project.size()
-  claim every a, task in project.tasks {
-    every b, source in project.tasks {
-      result.has(a, b) == project.links.has(Cell { task: task.id, source: source.id })
-    }
-  }
-
-  Relation.of(project.size(), (task, source) => project.links.has(project.cell(task, source)))
-}
-
 spec fn reach_each_other(project: Project, a: Size, b: Size) -> Bool {
-  reaches(needs_of(project), a, b) and reaches(needs_of(project), b, a)
+  reaches(needs_of(project, :any_link), a, b) and reaches(needs_of(project, :any_link), b, a)
 }
 
 spec fn is_earliest(groups: [Group], all_marks: [Mark], own: Group) -> Bool {
@@ -89,13 +75,13 @@ pub fn untangle(project: Project) -> Plan {
   // leads back to its task by links that aren't agreed.
   claim every mark in result.assumptions {
     mark.link.answer == :agreed
-      or reaches(unagreed_needs_of(project), result.order[mark.column], result.order[mark.row])
+      or reaches(needs_of(project, :unagreed), result.order[mark.column], result.order[mark.row])
   }
 
   // What they've ruled out is assumed only on a circle that they've ruled out all the way round.
   claim every mark in result.assumptions {
     mark.link.answer != :refused
-      or reaches(refused_needs_of(project), result.order[mark.column], result.order[mark.row])
+      or reaches(needs_of(project, :refused), result.order[mark.column], result.order[mark.row])
   }
 
   // Nobody is told to start before what they need from outside their own box is finished.
@@ -115,9 +101,9 @@ pub fn untangle(project: Project) -> Plan {
 
   // What follows can't see the days, the bookings or the start date, so they can't change the plan.
   grid = project.without_timing()
-  prove needs_of(grid) == needs_of(project)
-  prove unagreed_needs_of(grid) == unagreed_needs_of(project)
-  prove refused_needs_of(grid) == refused_needs_of(project)
+  prove needs_of(grid, :any_link) == needs_of(project, :any_link)
+  prove needs_of(grid, :unagreed) == needs_of(project, :unagreed)
+  prove needs_of(grid, :refused) == needs_of(project, :refused)
   standings = standings_of(grid)
   order = line_up(standings)
   line = order.map(task => standings[task])
@@ -129,7 +115,7 @@ pub fn untangle(project: Project) -> Plan {
   }
 
   proof links_are_marked(grid, order, all_marks)
-  proof groups_are_earliest(needs_of(grid), standings, order, groups, all_marks)
+  proof groups_are_earliest(needs_of(grid, :any_link), standings, order, groups, all_marks)
   proof no_stage_is_empty(groups, all_marks)
   proof assumptions_are_needed(grid, standings, order, all_marks)
   Plan {
@@ -147,20 +133,21 @@ fn standings_of(project: Project) -> List<Standing> {
     every b, second in result {
       (first.leader == second.leader) == reach_each_other(project, a, b)
         and (if first.leader == second.leader { first.stage == second.stage })
-        and (if needs_of(project).has(a, b) {
+        and (if needs_of(project, :any_link).has(a, b) {
           first.leader == second.leader or first.stage > second.stage
         })
-        and (if first.leader == second.leader and unagreed_needs_of(project).has(a, b) {
-          second.rank < first.rank or reaches(unagreed_needs_of(project), b, a)
+        and (if first.leader == second.leader and needs_of(project, :unagreed).has(a, b) {
+          second.rank < first.rank or reaches(needs_of(project, :unagreed), b, a)
         })
-        and (if first.leader == second.leader and refused_needs_of(project).has(a, b) {
-          second.rank < first.rank or reaches(refused_needs_of(project), b, a)
+        and (if first.leader == second.leader and needs_of(project, :refused).has(a, b) {
+          second.rank < first.rank or reaches(needs_of(project, :refused), b, a)
         })
     }
   }
 
   claim every task, standing in result {
-    standing.stage == 1 or (standing.stage > 1 and is_held_back(needs_of(project), result, task))
+    standing.stage == 1
+      or (standing.stage > 1 and is_held_back(needs_of(project, :any_link), result, task))
   }
 
   claim every leader in 0..result.size {
@@ -169,13 +156,13 @@ fn standings_of(project: Project) -> List<Standing> {
 
   claim every standing in result { standing.leader < result.size }
 
-  reach = closure(needs_of(project))
+  reach = closure(needs_of(project, :any_link))
   stage_of = stages(reach)
   leader_of = leaders(reach)
   rank_of = ranks(project, leader_of)
   prove every leader in leader_of {
-    assumes_only_circles_of(unagreed_needs_of(project), leader_of, rank_of, leader)
-      and assumes_only_circles_of(refused_needs_of(project), leader_of, rank_of, leader)
+    assumes_only_circles_of(needs_of(project, :unagreed), leader_of, rank_of, leader)
+      and assumes_only_circles_of(needs_of(project, :refused), leader_of, rank_of, leader)
   }
 
   standings = List.filled_by(project.size(), task => Standing {
@@ -185,7 +172,7 @@ fn standings_of(project: Project) -> List<Standing> {
   })
 
   prove standings.map(it => it.leader) == leader_of and standings.map(it => it.rank) == rank_of
-  proof chains_step_down(needs_of(project), standings)
+  proof chains_step_down(needs_of(project, :any_link), standings)
   standings
 }
 

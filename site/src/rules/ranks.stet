@@ -6,40 +6,10 @@ import ./costs {
   needs_any, price, refused_units, undiscounted_cost,
 }
 import ./indexes { indexes }
+import ./needs { needs_of }
 import ./project { Cell, Link, Project, max_tasks }
 import ./reach { Relation, links_are_chains, reaches }
 import ./sequence { best_order }
-
-// Which task needs which by a link that isn't agreed, whether it's open or ruled out.
-pub fn unagreed_needs_of(project: Project) -> Relation {
-  claim result.size() == project.size()
-  claim every a, task in project.tasks {
-    every b, source in project.tasks {
-      result.has(a, b)
-        == (project.links.get(Cell { task: task.id, source: source.id })?.answer
-          is some(:open | :refused))
-    }
-  }
-
-  Relation.of(project.size(), (task, source) => {
-    project.links.get(project.cell(task, source)) is some(link) and link.answer != :agreed
-  })
-}
-
-// Which task needs which by a link that's ruled out.
-pub fn refused_needs_of(project: Project) -> Relation {
-  claim result.size() == project.size()
-  claim every a, task in project.tasks {
-    every b, source in project.tasks {
-      result.has(a, b)
-        == (project.links.get(Cell { task: task.id, source: source.id })?.answer == :refused)
-    }
-  }
-
-  Relation.of(project.size(), (task, source) => {
-    project.links.get(project.cell(task, source))?.answer == :refused
-  })
-}
 
 // Whether the task at one index has a link to the task at another.
 pub spec fn has_link(project: Project, task: Size, source: Size) -> Bool {
@@ -109,11 +79,11 @@ pub fn ranks(project: Project, leader_of: [Size]) -> List<Size> {
   claim result.size == leader_of.size
   claim every leader in 0..leader_of.size {
     assumes_only_as_needed(project, leader_of, result, leader)
-      and assumes_only_circles_of(unagreed_needs_of(project), leader_of, result, leader)
-      and assumes_only_circles_of(refused_needs_of(project), leader_of, result, leader)
+      and assumes_only_circles_of(needs_of(project, :unagreed), leader_of, result, leader)
+      and assumes_only_circles_of(needs_of(project, :refused), leader_of, result, leader)
   }
 
-  (unagreed, refused) = (unagreed_needs_of(project), refused_needs_of(project))
+  (unagreed, refused) = (needs_of(project, :unagreed), needs_of(project, :refused))
   var rank_of = List.filled(leader_of.size, Size(0))
   for leader in 0..leader_of.size {
     // Ranking one box leaves the earlier ones as they were.
@@ -140,8 +110,8 @@ fn rank_box(
   edit rank_of: List<Size>,
 ) {
   proved require leader_of.size == rank_of.size == project.size()
-    and unagreed == unagreed_needs_of(project)
-    and refused == refused_needs_of(project)
+    and unagreed == needs_of(project, :unagreed)
+    and refused == needs_of(project, :refused)
   claim never panics
   claim rank_of.size == leader_of.size
   claim every task, own in leader_of { own == leader or rank_of[task] == (old rank_of)[task] }

@@ -5,19 +5,19 @@ import ./reach { Relation, is_transitive }
 
 pub fn are_mutual(reach: Relation, a: Size, b: Size) -> Bool { reach.has(a, b) and reach.has(b, a) }
 
-// Whether `task` depends on `source` with no way back, so that it can simply wait for it.
-pub fn waits_for(reach: Relation, task: Size, source: Size) -> Bool {
+// Whether `task` depends on `source` with no way back, so that it belongs in a later stage.
+pub fn is_downstream(reach: Relation, task: Size, source: Size) -> Bool {
   reach.has(task, source) and not reach.has(source, task)
 }
 
-// Gives each task the earliest stage that's after all that it waits for. The first stage is 1.
+// Gives each task the earliest stage that's after all that's upstream of it. The first stage is 1.
 pub fn stages(reach: Relation) -> List<Int> {
   proved require is_transitive(reach)
   spec size = reach.size()
   claim result.size == size
   claim every a in 0..size {
     every b in 0..size {
-      if waits_for(reach, a, b) { result[a] > result[b] }
+      if is_downstream(reach, a, b) { result[a] > result[b] }
     }
   }
 
@@ -30,13 +30,13 @@ pub fn stages(reach: Relation) -> List<Int> {
   claim every a in 0..size {
     result[a] >= 1
       and (result[a] == 1
-        or any b in 0..size { waits_for(reach, a, b) and result[a] == result[b] + 1 })
+        or any b in 0..size { is_downstream(reach, a, b) and result[a] == result[b] + 1 })
   }
 
   claim terminates
   claim never panics
 
-  // Waiting never goes round in a circle, so each round settles at least one more stage.
+  // No task is downstream of itself, so each round settles at least one more stage.
   var stages = List.filled(reach.size(), 1)
   loop {
     invariant is_on_the_way(reach, stages)
@@ -55,15 +55,15 @@ fn stage_after_sources(reach: Relation, stages: [Int], task: Size) -> Int {
   claim never panics
   claim result >= 1
   claim every b in 0..reach.size() {
-    if waits_for(reach, task, b) { result > stages[b] }
+    if is_downstream(reach, task, b) { result > stages[b] }
   }
 
   claim result == 1
-    or any b in 0..reach.size() { waits_for(reach, task, b) and result == stages[b] + 1 }
+    or any b in 0..reach.size() { is_downstream(reach, task, b) and result == stages[b] + 1 }
 
   var stage = 1
   for source in 0..reach.size() {
-    if waits_for(reach, task, source) { stage = max(stage, stages[source] + 1) }
+    if is_downstream(reach, task, source) { stage = max(stage, stages[source] + 1) }
   }
 
   stage

@@ -66,11 +66,11 @@ proof fn links_are_marked(project: Project, order: [Size], all_marks: [Mark]) {
     any mark in all_marks { mark.cell == cell }
   }
 
-  claim has_every_mark(needs_of(project), order, all_marks)
+  claim has_every_mark(needs_of(project, :any_link), order, all_marks)
 
   prove every row, a in order {
     every column, b in order {
-      if needs_of(project).has(a, b) {
+      if needs_of(project, :any_link).has(a, b) {
         any mark in all_marks { mark.row == row and mark.column == column }
       }
     }
@@ -158,7 +158,7 @@ proof fn assumptions_are_needed(
 
   require standings.size == project.size() and is_order_of(project, order)
   require is_ranked(leader_of, rank_of, order)
-    and has_every_mark(needs_of(project), order, all_marks)
+    and has_every_mark(needs_of(project, :any_link), order, all_marks)
   require every standing in standings { standing.leader < standings.size }
   require every leader in 0..standings.size {
     assumes_only_as_needed(project, leader_of, rank_of, leader)
@@ -191,7 +191,7 @@ proof fn ranks_become_places(
 ) {
   require leader_of.size == project.size() and is_order_of(project, order)
   require is_ranked(leader_of, rank_of, order)
-    and has_every_mark(needs_of(project), order, all_marks)
+    and has_every_mark(needs_of(project, :any_link), order, all_marks)
   require later < order.size and earlier < order.size
   require builds_on(project, leader_of, rank_of, order[later], order[earlier])
   claim follows(all_marks, later, earlier)
@@ -206,7 +206,7 @@ proof fn ranks_become_places(
       follows(all_marks, later, earlier)
     }
   } by {
-    prove via < later and needs_of(project).has(order[later], source)
+    prove via < later and needs_of(project, :any_link).has(order[later], source)
     ranks_become_places(project, leader_of, rank_of, order, all_marks, via, earlier)
   }
 }
