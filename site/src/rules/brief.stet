@@ -8,7 +8,8 @@ import ./outline { loops_of, stages_of }
 import ./plan { Plan, untangle }
 import ./project { Answer, Cell, Link, Project }
 import ./rework { rework }
-import ./schedule { Schedule, count_days, schedule_of }
+import ./schedule { Schedule, schedule_of }
+import ./schedule_words { count_days, day_text, remark, span_text }
 
 pub data Item { link: Text, wording: Text, risk: Text, status: Text }
 
@@ -73,7 +74,7 @@ pub fn brief(project: Project, plan: Plan) -> Brief {
 
   names = names_of(project)
   schedule = schedule_of(project, plan)
-  finish = if schedule is some(it) { " It finishes on {it.day(it.finish)}." } else { "" }
+  finish = if schedule is some(it) { " It finishes on {day_text(it, it.finish)}." } else { "" }
   stages = stages_of(plan).map(stage => StageLines {
     number: stage.number,
     lines: stage.groups.map(group => line(names, plan, group)),
@@ -139,7 +140,7 @@ fn schedule_lines(names: Names, plan: Plan, schedule: Schedule?) -> List<Text> {
 
   timed = schedule else return []
   timed.by_first_day()
-    .map(bar => "{name_at(names, plan, bar.place)}: {timed.span(bar)}, {bar.remark()}")
+    .map(bar => "{name_at(names, plan, bar.place)}: {span_text(timed, bar)}, {remark(bar)}")
 }
 
 fn item(names: Names, plan: Plan, schedule: Schedule?, mark: Mark) -> Item {
@@ -155,7 +156,8 @@ fn item(names: Names, plan: Plan, schedule: Schedule?, mark: Mark) -> Item {
 pub fn risk(names: Names, plan: Plan, schedule: Schedule?, mark: Mark) -> Text {
   timed = schedule else return revisit(rework(plan, mark).at_risk.map(id => names.of(id)))
   found = exposure(plan, timed, mark)
-  dates = "Needed on {timed.day(found.needed)}, and checked after {timed.day(found.checked)}."
+  (needed, checked) = (day_text(timed, found.needed), day_text(timed, found.checked))
+  dates = "Needed on {needed}, and checked after {checked}."
   cost = "That's up to {count_days(found.work)} of work, and {count_days(found.delay)} of delay."
   "{dates} {revisit(found.at_risk.map(bar => name_at(names, plan, bar.place)))} {cost}"
 }

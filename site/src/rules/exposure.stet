@@ -36,7 +36,7 @@ pub fn exposure(plan: Plan, schedule: Schedule, assumption: Mark) -> Exposure {
 // The client is never told that an assumption is checked before it's needed, or that it risks
 // nothing: its own task and its source are always to be revisited.
 pub proof fn something_is_at_risk(project: Project, plan: Plan, schedule: Schedule, mark: Mark) {
-  require plan.order.size == project.size() and every task in plan.order { task < project.size() }
+  require plan.fits(project)
   require schedule_of(project, plan) == schedule and plan.assumptions.has(mark)
   claim if exposure(plan, schedule, mark) returns found {
     found.needed < found.checked

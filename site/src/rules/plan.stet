@@ -34,6 +34,11 @@ pub type Plan {
   // forward, so it closes a circle that no other assumption breaks.
   claim every mark in @assumptions { follows(@marks, mark.column, mark.row) }
 
+// Whether the plan has a place for each of the project's tasks, and one of those at each place.
+pub fn Plan.fits(self, project: Project) -> Bool {
+  @order.size == project.size() and @order.all(task => task < project.size())
+}
+
 spec fn reach_each_other(project: Project, a: Size, b: Size) -> Bool {
   reaches(needs_of(project, :any_link), a, b) and reaches(needs_of(project, :any_link), b, a)
 }

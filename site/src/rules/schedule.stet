@@ -1,5 +1,7 @@
 // When each task runs, in working days that count from 1. Tasks are known by their places.
-import ./calendar { ProjectDate, booked_day, date_of, date_text, day_of }
+part proofs/schedule
+
+import ./calendar { ProjectDate, day_of }
 import ./marks { Mark, follows }
 import ./outline { groups_are_apart }
 import ./plan { Plan }
@@ -21,26 +23,11 @@ pub data Bar {
 
 pub fn Bar.is_critical(self) -> Bool { @spare == 0 }
 
-// Such as "critical", or "1 day spare (no estimate) (booked)".
-pub fn Bar.remark(self) -> Text {
-  claim result.ends_with("(booked)") == (@booking_status == :met)
-
-  spare = if @is_critical() { "critical" } else { "{count_days(@spare)} spare" }
-  remark = if @has_estimate { spare } else { "{spare} (no estimate)" }
-  match @booking_status {
-    :unbooked => remark
-    :met => "{remark} (booked)"
-    :missed(date) => "{remark} (misses its booking of {date_text(date)})"
-  }
-}
-
-pub fn count_days(count: Int) -> Text { count.with_noun("day", "days") }
-
 // `bars` has one for each task, in working order.
 pub type Schedule {
   pub readonly bars: List<Bar>,
   pub readonly finish: Int,
-  start_date: ProjectDate?,
+  pub readonly start_date: ProjectDate?,
 }
   // The project finishes when its last task does.
   claim any bar in @bars { bar.last == @finish }
@@ -67,7 +54,7 @@ spec fn waits_for(plan: Plan, place: Size, other: Size) -> Bool {
 }
 
 pub fn schedule_of(project: Project, plan: Plan) -> Schedule? {
-  require plan.order.size == project.size() and every task in plan.order { task < project.size() }
+  require plan.fits(project)
 
   // There's a schedule once any task has days. Each task takes its own, or 1 if they're blank.
   claim (result is none) == every task in project.tasks { task.days is none }
@@ -164,7 +151,7 @@ pub proof fn results_come_first(
   later: Size,
   earlier: Size,
 ) {
-  require plan.order.size == project.size() and every task in plan.order { task < project.size() }
+  require plan.fits(project)
   require schedule_of(project, plan) == schedule
   require later < plan.order.size and follows(plan.marks, later, earlier)
   claim later == earlier
@@ -178,28 +165,6 @@ pub proof fn results_come_first(
   results_come_first(project, plan, schedule, link.column, earlier)
 }
 
-// The client is never told that a task is booked unless the calendar has it start on its booked
-// day.
-pub proof fn booked_tasks_start_as_booked(
-  project: Project,
-  plan: Plan,
-  schedule: Schedule,
-  place: Size,
-) {
-  require plan.order.size == project.size() and every task in plan.order { task < project.size() }
-  require schedule_of(project, plan) == schedule and place < plan.order.size
-
-  bar = schedule.bars[place]
-  claim if bar.remark() returns remark {
-    if remark.ends_with("(booked)") {
-      match (schedule.start_date, project.tasks[plan.order[place]].booking) {
-        (some(start), some(date)) => date_of(start, bar.first).day_number() == booked_day(date)
-        else => false
-      }
-    }
-  }
-}
-
 // The bars by first day, and then in working order.
 pub fn Schedule.by_first_day(self) -> List<Bar> {
   claim is_permutation(result, @bars)
@@ -209,17 +174,6 @@ pub fn Schedule.by_first_day(self) -> List<Bar> {
 
   @bars.sorted_by(bar => (bar.first, bar.place))
 }
-
-// Such as "day 12", or "26 Jan 2027" if the project has a start date.
-pub fn Schedule.day(self, day: Int) -> Text {
-  if @start_date is some(start) {
-    date_text(date_of(start, day))
-  } else {
-    "day {day.with_commas()}"
-  }
-}
-
-pub fn Schedule.span(self, bar: Bar) -> Text { "{@day(bar.first)} to {@day(bar.last)}" }
 
 // Which task waits for which.
 fn waits_of(plan: Plan) -> Relation {
@@ -330,34 +284,4 @@ fn deadlines_of(waits: Relation, days: [Int], finish: Int) -> List<Int> {
   }
 
   deadlines
-}
-
-// No task ends after its deadline, since none that waits for it does.
-proof fn ends_in_time(
-  waits: Relation,
-  days: [Int],
-  lasts: [Int],
-  finish: Int,
-  deadlines: [Int],
-  place: Size,
-) {
-  require waits.size() == days.size == lasts.size == deadlines.size and place < days.size
-  require every at, last in lasts {
-    last <= finish and every other in 0..at {
-      if waits.has(at, other) { lasts[other] <= last - days[at] }
-    }
-  }
-
-  require every at, deadline in deadlines {
-    deadline == finish or any other in at + 1..days.size {
-      waits.has(other, at) and deadline == deadlines[other] - days[other]
-    }
-  }
-
-  claim lasts[place] <= deadlines[place]
-  decreases days.size - place
-
-  prove every later in place + 1..days.size { lasts[later] <= deadlines[later] } by {
-    ends_in_time(waits, days, lasts, finish, deadlines, later)
-  }
 }

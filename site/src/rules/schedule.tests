@@ -4,6 +4,7 @@ import ./helpers {
 }
 import ./plan { untangle }
 import ./schedule_model { model_of }
+import ./schedule_words { day_text, remark, span_text }
 
 fn scheduled(project: Project) -> Schedule {
   schedule_of(project, untangle(project)) else panic("it has no days")
@@ -65,7 +66,7 @@ fn line_if_booked(name: Str, date: Str) -> Text {
   project.set_booking(project.tasks[index].id, parse_date(date))
   schedule = scheduled(project)
   bar = schedule.bars[untangle(project).order.find(index) else panic("each task has a place")]
-  "{schedule.span(bar)}, {bar.remark()}"
+  "{span_text(schedule, bar)}, {remark(bar)}"
 }
 
 test "a booking is met on the very day that its task is ready, and missed the day before" {
@@ -98,6 +99,6 @@ test "the longest project can be booked for the last day of the range" {
   project.set_start_date(parse_date("2000-01-01"))
   project.set_booking(1, parse_date("2099-12-31"))
   schedule = scheduled(project)
-  expect schedule.day(schedule.bars[0].first) == "31 Dec 2099"
-  expect schedule.day(schedule.finish) == "3 May 2406"
+  expect day_text(schedule, schedule.bars[0].first) == "31 Dec 2099"
+  expect day_text(schedule, schedule.finish) == "3 May 2406"
 }

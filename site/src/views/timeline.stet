@@ -3,6 +3,7 @@ import ../rules/outline { checked_at, loop_at }
 import ../rules/project { Cell }
 import ../rules/scale { Scale, scale_for }
 import ../rules/schedule { Bar, Schedule }
+import ../rules/schedule_words { day_text, remark, span_text }
 import ../state/cursor
 import ../state/workspace
 import ./booking { BookingButton }
@@ -11,7 +12,7 @@ import ./start_date { StartDateField }
 pub view Timeline() {
   <StartDateField/>
   if workspace.schedule is some(schedule) {
-    <h3 class="finish">"It finishes on {schedule.day(schedule.finish)}."</h3>
+    <h3 class="finish">"It finishes on {day_text(schedule, schedule.finish)}."</h3>
     <Chart schedule={schedule}/>
   } else {
     <p class="empty">
@@ -30,7 +31,7 @@ view Chart(schedule: Schedule) {
   </ul>
   <div class="chart" style.--columns={scale.labels.size}>
     <div class="scale" aria-hidden="true">
-      for day in scale.labels { <span>{schedule.day(day)}</span> }
+      for day in scale.labels { <span>{day_text(schedule, day)}</span> }
     </div>
     <ol aria-label="Tasks by first day">
       for bar in schedule.by_first_day() { <Row schedule={schedule} scale={scale} bar={bar}/> }
@@ -60,7 +61,7 @@ view Row(schedule: Schedule, scale: Scale, bar: Bar) {
         }
       </p>
     </div>
-    <p class="when">"{schedule.span(bar)}, " <span class="remark">{bar.remark()}</span></p>
+    <p class="when">"{span_text(schedule, bar)}, " <span class="remark">{remark(bar)}</span></p>
     <div
       class="track"
       aria-hidden="true"
@@ -74,7 +75,7 @@ view Row(schedule: Schedule, scale: Scale, bar: Bar) {
     </div>
     if not checked.is_empty() {
       <p class="checks">
-        "After {schedule.day(bar.last)}, check what {checked.join(", ")} assumed."
+        "After {day_text(schedule, bar.last)}, check what {checked.join(", ")} assumed."
       </p>
     }
   </li>
