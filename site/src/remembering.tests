@@ -5,7 +5,7 @@ import test_tabs { BrowserTab, css, open_tab, wait }
 import ./helpers {
   cards, choose, click_link, download_and_reopen, move_down, open_project, rows, saved_project,
 }
-import ./rules/helpers as projects
+import ./rules/helpers as projects { name_of }
 
 with test_tabs
 
@@ -109,7 +109,7 @@ fn make(tab: BrowserTab, change: Edit, pick: Size, other_pick: Size) {
     :erase => {
       tab.click("Erase")
       cell = project.links.keys()[pick % project.links.size]
-      click_link(tab, project.name_of(cell.task), project.name_of(cell.source))
+      click_link(tab, name_of(project, cell.task), name_of(project, cell.source))
     }
     :agree => tab.click("Agreed: {own} without {about}")
     :rule_out => tab.click("Can't assume: {own} without {about}")

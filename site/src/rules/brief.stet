@@ -4,7 +4,7 @@ import ./exposure { exposure }
 import ./groups { Group }
 import ./marks { Mark }
 import ./names { Names, names_of }
-import ./outline { loops_of, stages_of }
+import ./outline { loops_of, named_at, stages_of }
 import ./plan { Plan, untangle }
 import ./project { Answer, Cell, Link, Project }
 import ./rework { rework }
@@ -47,8 +47,8 @@ spec fn says(names: Names, it: Item, cell: Cell, link: Link) -> Bool {
 // Whether the text is the names of the group's tasks, in working order.
 spec fn lists(names: Names, plan: Plan, text: Str, group: Group) -> Bool {
   group.start <= group.end <= plan.order.size
-    and (every task in plan.order[group.start..group.end] { task < names.tasks.size })
-    and text == plan.order[group.start..group.end].map(task => names.tasks[task].name).join(" → ")
+    and (every task in plan.order[group.start..group.end] { task < names.all.size })
+    and text == plan.order[group.start..group.end].map(task => names.all[task].name).join(" → ")
 }
 
 pub fn brief(project: Project, plan: Plan) -> Brief {
@@ -132,7 +132,7 @@ fn summary(project: Project, plan: Plan) -> Text {
 fn line(names: Names, plan: Plan, group: Group) -> Text {
   claim lists(names, plan, result, group)
 
-  plan.order[group.start..group.end].map(task => names.tasks[task].name).join(" → ")
+  plan.order[group.start..group.end].map(task => names.all[task].name).join(" → ")
 }
 
 fn schedule_lines(names: Names, plan: Plan, schedule: Schedule?) -> List<Text> {
@@ -164,7 +164,9 @@ pub fn risk(names: Names, plan: Plan, schedule: Schedule?, mark: Mark) -> Text {
 
 fn revisit(tasks: [Text]) -> Text { "If it's wrong, revisit {tasks.join(", ")}." }
 
-fn name_at(names: Names, plan: Plan, place: Size) -> Text { names.tasks[plan.order[place]].name }
+fn name_at(names: Names, plan: Plan, place: Size) -> Text {
+  named_at(names, plan, place)?.name else panic("each bar has a task")
+}
 
 table status(answer: Answer) -> Str {
   :open    => "To confirm"

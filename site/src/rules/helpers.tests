@@ -1,6 +1,7 @@
 import json { Json }
 import random
 import ./calendar { ProjectDate, parse_date }
+import ./names { label_of }
 import ./plan { untangle }
 import ./project { Answer, Cell, Days, Link, Project, Strength, Task }
 
@@ -131,6 +132,10 @@ pub fn depends_on(project: Project, task: Int, source: Int) -> Bool {
   }
 
   seen.has(source)
+}
+
+pub fn name_of(project: Project, id: Int) -> Text {
+  label_of(project.task(id) else panic("no task has this id"))
 }
 
 pub fn row_ids(project: Project) -> List<Int> {

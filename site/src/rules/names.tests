@@ -1,7 +1,7 @@
 fn shown(typed: [Str]) -> List<Text> {
   var project = Project()
   for name in typed { _ = project.add_task(name) }
-  names_of(project).tasks.map(task => task.name)
+  names_of(project).all.map(named => named.name)
 }
 
 expect shown([]) == []

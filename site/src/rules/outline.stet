@@ -3,7 +3,7 @@ part proofs/outline
 
 import ./groups { Group }
 import ./marks { Mark, are_row_by_row }
-import ./names { Names }
+import ./names { Named, Names }
 import ./plan { Plan }
 
 // A box, which the page calls a loop. `number` counts the boxes from 0, in working order.
@@ -97,6 +97,11 @@ pub fn stages_of(plan: Plan) -> List<Stage> {
   }
 
   stages
+}
+
+// The task at this place in the working order.
+pub fn named_at(names: Names, plan: Plan, place: Size) -> Named? {
+  names.all.get(try plan.order.get(place))
 }
 
 // The names of the tasks whose results are assumed by the task at this place, each with a flag if

@@ -29,16 +29,8 @@ pub const max_days = 999
 // How many working days a task takes.
 pub type Days = Int where 1 <= it <= max_days
 
+// `name` is as it was typed. What to call the task is up to names.stet.
 pub data Task { key id: Int, name: Text, days: Days? = none, booking: ProjectDate? = none }
-
-pub const unnamed = "Unnamed task"
-
-pub fn Task.label(self) -> Text { trimmed_or(@name, unnamed) }
-
-fn trimmed_or(text: Str, fallback: Str) -> Text {
-  trimmed = unicode.trim(text)
-  if trimmed.is_empty() { fallback } else { trimmed }
-}
 
 // `last_order` has the tasks' ids in the working order from just before the last edit, which is
 // where the plan starts from. It's none in a project that hasn't been edited since it was made.
@@ -67,19 +59,21 @@ fn is_in_grid(tasks: [Task], cell: Cell) -> Bool {
 
 pub fn Project.new(title: Str = "") -> Project { Project { title, tasks: [], links: Map() } }
 
-pub fn Project.label(self) -> Text { trimmed_or(@title, "Untitled project") }
+pub fn Project.label(self) -> Text {
+  title = unicode.trim(@title)
+  if title.is_empty() { "Untitled project" } else { title }
+}
 
 pub fn Project.size(self) -> Size { @tasks.size }
 
 pub fn Project.index_of(self, id: Int) -> Size? { @tasks.find_where(task => task.id == id) }
 
-// What to call a task. It's empty if there's no such task.
-pub fn Project.name_of(self, id: Int) -> Text {
+pub fn Project.task(self, id: Int) -> Task? {
   claim every task in @tasks {
-    if task.id == id { result == task.label() }
+    if task.id == id { result == task }
   }
 
-  @tasks.first_where(task => task.id == id)?.label() else ""
+  @tasks.first_where(task => task.id == id)
 }
 
 // The cell for two tasks, given their indexes in the list.

@@ -1,5 +1,6 @@
 import json
 import ./calendar { parse_date }
+import ./names { label_of }
 
 fn three_tasks() -> Project {
   var project = Project("Shed")
@@ -36,7 +37,7 @@ test "a new task doesn't inherit the links of one that was removed" {
 test "a task with a blank name still has a label" {
   var project = three_tasks()
   project.rename_task(2, "  ")
-  expect project.tasks.map(task => task.label()) == ["Base", "Unnamed task", "Roof"]
+  expect project.tasks.map(task => label_of(task)) == ["Base", "Unnamed task", "Roof"]
 }
 
 test "a saved project reads back, unless it breaks the rules" {

@@ -2,6 +2,7 @@
 import csv
 import unicode
 import ./direction { isolated }
+import ./names { label_of, mention_of }
 import ./project { Project, Strength, max_tasks }
 
 // Why a file can't be opened, in a sentence for the person who chose it.
@@ -12,9 +13,9 @@ const byte_order_mark = "\u{feff}"
 // Writes the grid in this order, with 1, 2 or 3 for a weak, a medium or a strong link.
 pub fn write(project: Project, order: [Size]) -> Text {
   var out = csv.Writer.for_people(',')
-  out.write_row([copy project.title] + order.map(task => project.tasks[task].label()))
+  out.write_row([copy project.title] + order.map(task => label_of(project.tasks[task])))
   for task in order {
-    out.write_cell(project.tasks[task].label())
+    out.write_cell(label_of(project.tasks[task]))
     for source in order {
       link = project.links.get(project.cell(task, source))
       out.write_cell(if link is some(found) { "{Int(found.strength) + 1}" } else { "" })
@@ -99,7 +100,7 @@ fn own_number(name: Str) -> Int? {
 }
 
 fn read_links(edit project: Project, task: Size, cells: [Text]) {
-  name = isolated(project.tasks[task].label())
+  name = mention_of(project.tasks[task])
   for source, cell in cells {
     // People often put a number or a dash on the diagonal.
     if source == task or cell is "" | "0" { continue }

@@ -1,6 +1,6 @@
 import random
 import ./examples { Example }
-import ./helpers { sketch, tangle }
+import ./helpers { name_of, sketch, tangle }
 import ./plan { untangle }
 import ./project { Cell }
 
@@ -10,7 +10,7 @@ fn links_by_name(project: Project) -> List<Text> {
       (
         cell,
         link,
-      ) => "{project.name_of(cell.task)} < {project.name_of(cell.source)}: {link.strength.name}"
+      ) => "{name_of(project, cell.task)} < {name_of(project, cell.source)}: {link.strength.name}"
     )
     .sorted()
 }
@@ -64,7 +64,7 @@ test "any grid reads back in the order it was written, with the same names and s
   order = untangle(project).order
   again = read(write(project, order))
   expect again.label() == project.label()
-  expect again.tasks.map(task => task.label()) == order.map(task => project.tasks[task].label())
+  expect again.tasks.map(task => label_of(task)) == order.map(task => label_of(project.tasks[task]))
   for row, task in order {
     for column, source in order {
       expect again.links.get(again.cell(row, column))?.strength
@@ -130,7 +130,7 @@ test "however a grid is labeled and sorted, it's read with its own links or not 
 
   var text = columns.map(id => ",{heading.replace("#", "{id}")}").join("")
   for task in rows {
-    text.add("\n{project.name_of(task)}")
+    text.add("\n{name_of(project, task)}")
     for source in columns {
       text.add(",{project.links.get(Cell { task, source })?.strength.name else ""}")
     }

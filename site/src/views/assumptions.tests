@@ -3,7 +3,7 @@ import ../helpers {
   backward_cells, caption, cards, click_cell, drawn_links, open_project, open_sketch, point_at_link,
   rows,
 }
-import ../rules/helpers as projects
+import ../rules/helpers as projects { name_of }
 
 with test_tabs
 
@@ -32,7 +32,7 @@ test "whatever the project, each link that's drawn backward has one card, and no
   backward = backward_cells(tab, project)
   expect tab.count(css("aside .loop-tag")) > 1
   expect cards(tab) == backward.map(cell => {
-    "{project.name_of(cell.task)} starts without {project.name_of(cell.source)}"
+    "{name_of(project, cell.task)} starts without {name_of(project, cell.source)}"
   })
 
   expect tab.count(css(".link .backward")) == backward.size

@@ -2,12 +2,13 @@
 import icons { Icon }
 import widgets/dialog
 import ../rules/calendar { ProjectDate, parse_date }
+import ../rules/names { Named }
 import ../rules/project { Task }
 import ../rules/schedule { BookingStatus }
 import ../state/workspace
 import ./date_input { DateInput, RangeMessage, field_text, is_out_of_range, is_refused_at_once }
 
-pub view BookingButton(task: Task, status: BookingStatus) {
+pub view BookingButton(task: Named, status: BookingStatus) {
   var is_open = false
   is_booked = status != :unbooked
 
@@ -30,12 +31,13 @@ pub view BookingButton(task: Task, status: BookingStatus) {
 
 // A date is typed a part at a time, so nothing is stored until it's saved. Otherwise a date that's
 // refused would leave a half-typed one behind, and the task's line would move while it's typed.
-view BookingDialog(task: Task, on.close) {
-  var text = field_text(task.booking)
+view BookingDialog(task: Named, on.close) {
+  live booking = workspace.project.task(task.id)?.booking
+  var text = field_text(@booking)
   var is_refused = false
 
-  fn store(booking: ProjectDate?) {
-    workspace.set_booking(task.id, booking)
+  fn store(date: ProjectDate?) {
+    workspace.set_booking(task.id, date)
     on.close()
   }
 
@@ -60,7 +62,7 @@ view BookingDialog(task: Task, on.close) {
       </label>
       if @is_refused { <RangeMessage subject="booked date"/> }
       <footer>
-        if task.booking is not none {
+        if @booking is not none {
           <button type="button" class="clear" on.click={store(none)}>"Clear booking"</button>
         }
         <button type="button" on.click={on.close()}>"Cancel"</button>

@@ -1,5 +1,5 @@
 // The line under the grid, which says in words what the cell under the cursor means.
-import ../rules/direction { isolated }
+import ../rules/names { mention_of }
 import ../rules/outline { loop_at }
 import ../rules/project { Cell }
 import ../state/cursor
@@ -29,7 +29,7 @@ view AboutTask(id: Int) {
   needed = workspace.project.links.count((cell, _) => cell.task == id)
   fed = workspace.project.links.count((cell, _) => cell.source == id)
 
-  <b>{isolated(workspace.project.name_of(id))}</b>
+  <Mention id={id}/>
   " needs {needed.with_noun("task", "tasks")}, and feeds {fed}."
   if loop_at(workspace.plan, place) is some(own) { " It's in loop {own.letter()}." }
 }
@@ -37,13 +37,19 @@ view AboutTask(id: Int) {
 view AboutLink(cell: Cell) {
   mark = workspace.shown_marks.first_where(it => it.cell == cell)
 
-  <b>{isolated(workspace.project.name_of(cell.task))}</b>
+  <Mention id={cell.task}/>
   if mark is none { " has no link to " } else { " needs " }
-  <b>{isolated(workspace.project.name_of(cell.source))}</b>
+  <Mention id={cell.source}/>
   "."
   if mark is some(found) {
     direction = if found.is_backward() { "points backward" } else { "flows forward" }
     " This {found.link.strength.name} link {direction}."
     if found.link.answer == :refused { " Its ring means that it can't be assumed." }
   }
+}
+
+view Mention(id: Int) {
+  task = workspace.project.task(id) else return
+
+  <b>{mention_of(task)}</b>
 }

@@ -1,6 +1,6 @@
 import test_tabs { css, open_tab }
 import ../helpers { backward_cells, open_project, open_sketch }
-import ../rules/helpers as projects
+import ../rules/helpers as projects { name_of }
 
 with test_tabs
 
@@ -28,7 +28,7 @@ test "whatever the project, the brief has each backward link with its own wordin
   backward = backward_cells(tab, project)
   tab.click("Brief for the client")
   expect tab.texts(css(".brief .heading b")) == backward.map(cell => {
-    "{project.name_of(cell.task)} starts without {project.name_of(cell.source)}"
+    "{name_of(project, cell.task)} starts without {name_of(project, cell.source)}"
   })
 
   expect tab.texts(css(".brief .wording")) == backward.map(cell => "{cell.task} by {cell.source}")

@@ -1,6 +1,7 @@
 // The grid, with its labels. Everything on it is placed by a CSS variable and keyed by the ids of
 // its tasks, so that it slides to its new place when the order changes.
 import icons { Icon }
+import ../rules/names { label_of }
 import ../rules/outline { stages_of }
 import ../state/aim
 import ../state/cursor
@@ -46,7 +47,7 @@ view ColumnNames() {
         class.current={cursor.cell?.source == task.id}
         style.--place={workspace.shown_order.find(Size(index))}
       >
-        <span>{task.label()}</span>
+        <span>{label_of(task)}</span>
       </div>
     }
   </div>
@@ -61,10 +62,10 @@ view RowNames() {
         class.current={cursor.cell?.task == task.id}
         style.--place={workspace.shown_order.find(Size(index))}
         tabindex="-1"
-        aria-label="Rename {task.label()}"
+        aria-label="Rename {label_of(task)}"
         on.click={panel_tabs.start_renaming(task.id)}
       >
-        <span>{task.label()}</span>
+        <span>{label_of(task)}</span>
         <small>{index + 1}</small>
       </button>
     }

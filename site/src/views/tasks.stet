@@ -3,7 +3,7 @@ import icons { Icon }
 import unicode
 import extra/sortable { Sortable }
 import widgets/toasts
-import ../rules/direction { isolated }
+import ../rules/names { label_of, mention_of, unnamed }
 import ../rules/project { Days, Task, max_days, max_tasks }
 import ../state/panel_tabs
 import ../state/workspace
@@ -27,7 +27,7 @@ pub view Tasks() {
     label="Task list"
     items={workspace.project.tasks}
     id={task => task.id}
-    name={task => task.label()}
+    name={task => label_of(task)}
     by_handle_only={true}
     on.move={workspace.change(it => it.move_task(value.id, value.before))}
   >
@@ -79,12 +79,12 @@ view TaskRow(task: Task, edit refused: Int?) {
       class="quiet"
       id="task-{task.id}"
       aria-label="Name of task {number}"
-      placeholder="Unnamed task"
+      placeholder={unnamed}
       value={task.name}
       on.input={workspace.change(it => it.rename_task(task.id, value), field: :name(task.id))}
     />
     <DaysField task={task} number={number} refused={edit @refused}/>
-    <button class="ghost icon small" aria-label="Remove {task.label()}" on.click={remove(task)}>
+    <button class="ghost icon small" aria-label="Remove {label_of(task)}" on.click={remove(task)}>
       <Icon name={icons.trash}/>
     </button>
     if @refused == task.id {
@@ -127,5 +127,5 @@ fn parse_days(text: Str) -> Days? { Days.of(try unicode.trim(text).bytes.parse_d
 
 fn remove(take task: Task) {
   workspace.change(it => it.remove_task(task.id))
-  toasts.show("Removed {isolated(task.label())} and its links. Undo brings them back.")
+  toasts.show("Removed {mention_of(task)} and its links. Undo brings them back.")
 }

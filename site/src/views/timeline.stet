@@ -1,5 +1,5 @@
 // The Schedule tab: the finish, and a bar for each task.
-import ../rules/outline { checked_at, loop_at }
+import ../rules/outline { checked_at, loop_at, named_at }
 import ../rules/project { Cell }
 import ../rules/scale { Scale, scale_for }
 import ../rules/schedule { Bar, Schedule }
@@ -40,7 +40,7 @@ view Chart(schedule: Schedule) {
 }
 
 view Row(schedule: Schedule, scale: Scale, bar: Bar) {
-  task = workspace.names.tasks.get(workspace.plan.order.get(bar.place) else return) else return
+  task = named_at(workspace.names, workspace.plan, bar.place) else return
   checked = checked_at(workspace.names, workspace.plan, bar.place)
   own_cell = Cell { task: task.id, source: task.id }
 

@@ -1,6 +1,6 @@
 // The staged work order.
 import ../rules/brief { work_order_note }
-import ../rules/outline { Loop, assumed_at, checked_at, loop_at, stages_of }
+import ../rules/outline { Loop, assumed_at, checked_at, loop_at, named_at, stages_of }
 import ../rules/project { Cell }
 import ../state/cursor
 import ../state/workspace
@@ -39,7 +39,7 @@ view LoopSteps(own: Loop) {
 }
 
 view Step(place: Size) {
-  task = workspace.names.tasks.get(workspace.plan.order.get(place) else return) else return
+  task = named_at(workspace.names, workspace.plan, place) else return
   assumed = assumed_at(workspace.names, workspace.plan, place)
   checked = checked_at(workspace.names, workspace.plan, place)
   own_cell = Cell { task: task.id, source: task.id }

@@ -1,6 +1,6 @@
 import test_tabs { css, open_tab }
 import ../helpers { backward_cells, click_cell, open_project, open_sketch }
-import ../rules/helpers as projects
+import ../rules/helpers as projects { name_of }
 
 with test_tabs
 
@@ -76,10 +76,11 @@ test "whatever the project, a task's step says just what's drawn backward in its
   steps = project.tasks.map(task => {
     names = backward.filter(cell => cell.task == task.id).map(cell => {
       flag = if project.links.get(cell)?.answer == :refused { " (ruled out)" } else { "" }
-      "{project.name_of(cell.source)}{flag}"
+      "{name_of(project, cell.source)}{flag}"
     })
 
-    others = backward.filter(cell => cell.source == task.id).map(cell => project.name_of(cell.task))
+    others =
+      backward.filter(cell => cell.source == task.id).map(cell => name_of(project, cell.task))
     var step = copy task.name
     if not names.is_empty() { step.add(" assumes {names.join(", ")}") }
     if not others.is_empty() { step.add(" then check what {others.join(", ")} assumed") }
