@@ -1,6 +1,7 @@
 // The keyboard's shortcuts. The same list runs them and fills the help.
 import widgets/shortcuts
 import ../rules/project { Strength }
+import ./grid
 import ./painting
 import ./workspace
 
@@ -31,7 +32,7 @@ pub fn run(chosen: Action) {
   if chosen is not :brush(_) { painting.cancel_stroke() }
   match chosen {
     :brush(strength) => painting.choose_brush(strength)
-    :switch_order => workspace.show_untangled(not workspace.is_untangled)
+    :switch_order => grid.show_untangled(not grid.is_untangled)
     :undo => workspace.undo()
     :redo => workspace.redo()
     :cancel_stroke => {}

@@ -1,6 +1,7 @@
 // The cell that the pointer or the arrow keys are on. It stays with its two tasks as they move.
 import ../rules/project { Cell }
 import ../rules/spots { Spot }
+import ./grid
 import ./workspace
 
 var pointed: Cell? = none
@@ -11,7 +12,7 @@ var previewed: Cell? = none
 live shown = if @previewed is none { @pointed } else { @previewed }
 
 // These are none once either task has been removed.
-pub live spot = workspace.spot_of(try @shown)
+pub live spot = grid.spot_of(try @shown)
 pub live cell = if @spot is none { none } else { @shown }
 
 pub fn point_at(target: Cell?) {
@@ -41,5 +42,5 @@ pub fn step(down: Int, right: Int) {
     Spot { row: 0, column: 0 }
   }
 
-  if workspace.cell_at(to) is some(next) { @pointed = next }
+  if grid.cell_at(to) is some(next) { @pointed = next }
 }

@@ -7,6 +7,7 @@ import ../rules/direction { isolated }
 import ../rules/examples { Example }
 import ../rules/project { Project }
 import ../rules/spreadsheet { Unreadable }
+import ./grid
 import ./panel_tabs
 import ./workspace
 
@@ -19,14 +20,14 @@ pub action start_new() {
   if not await replace_project(Project()) { return }
 
   // It's easier to paint a new grid while its rows keep still.
-  workspace.show_untangled(false)
+  grid.show_untangled(false)
   panel_tabs.start_adding()
 }
 
 pub action open_example(example: Example) {
   skip if running
 
-  if await replace_project(example.project()) { workspace.show_untangled(true) }
+  if await replace_project(example.project()) { grid.show_untangled(true) }
 }
 
 pub action open(file: File) {
@@ -76,7 +77,7 @@ fn replace_project(take project: Project) -> Bool {
 pub fn download_project() { download(json.encode(workspace.project), "json") }
 
 pub fn download_grid() {
-  download(spreadsheet.write(workspace.project, workspace.shown_order), "csv")
+  download(spreadsheet.write(workspace.project, grid.shown_order), "csv")
 }
 
 fn download(text: Str, extension: Str) {

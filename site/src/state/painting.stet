@@ -3,6 +3,7 @@
 import widgets/toasts
 import ../rules/project { Cell, Strength }
 import ../rules/spots { Spot, line }
+import ./grid
 import ./workspace
 
 // This matches --slide in style.css.
@@ -15,7 +16,7 @@ pub var brush: Strength? = :medium
 pub var stroke: Stroke? = none
 
 // The tasks' ids from top to bottom, and what they were when the rows last came to rest.
-live row_ids = workspace.shown_order.map(task => workspace.project.tasks[task].id)
+live row_ids = grid.shown_order.map(task => workspace.project.tasks[task].id)
 var resting_ids: List<Int>? = @row_ids
 
 task wait_for_rows {
@@ -32,7 +33,7 @@ pub fn choose_brush(strength: Strength?) { @brush = strength }
 pub fn begin_stroke(pointer: Int, spot: Spot) {
   // While the rows slide, the cell at a spot isn't the one that was aimed at.
   if @resting_ids != @row_ids { return }
-  cell = workspace.cell_at(spot) else return
+  cell = grid.cell_at(spot) else return
   @stroke = Stroke { pointer, last: spot, cells: [cell] }
 }
 
@@ -40,7 +41,7 @@ pub fn begin_stroke(pointer: Int, spot: Spot) {
 pub fn extend_stroke(pointer: Int, spot: Spot, is_in_sight: fn(Spot) -> Bool) {
   if edit @stroke is some(stroke) and stroke.pointer == pointer {
     for crossed in line(stroke.last, spot) {
-      cell = workspace.cell_at(crossed) else continue
+      cell = grid.cell_at(crossed) else continue
       if is_in_sight(crossed) and not stroke.cells.has(cell) { stroke.cells.push(cell) }
     }
 

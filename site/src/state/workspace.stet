@@ -37,16 +37,6 @@ pub live is_unreadable = @saved.is_unreadable
 pub live can_undo = @has_typed or @history.can_undo()
 pub live can_redo = not @has_typed and @history.can_redo()
 
-// Whether the grid is in working order, or else in the order that the tasks are listed in.
-live untangling = storage.slot("untangled", true, shows_notice: false)
-pub live is_untangled = @untangling.value
-
-pub live listed_marks = marks(@project, indexes(@project.size()))
-pub live shown_order = if @is_untangled { @plan.order } else { indexes(@project.size()) }
-pub live shown_marks = if @is_untangled { @plan.marks } else { @listed_marks }
-
-pub fn show_untangled(is_wanted: Bool) { @untangling.set(is_wanted) }
-
 // Makes an edit whose plan starts from the order that the project has now.
 pub fn change(make_change: pure fn(edit Project), field: Field? = none) {
   (shown, order) = (@project, @plan.order)
@@ -115,14 +105,3 @@ pub fn redo() {
   if @history.redo(edit restored) { @saved.set(restored) }
   @replacements += 1
 }
-
-// The cell that's drawn at a spot, or none if that's off the grid.
-pub fn cell_at(spot: Spot) -> Cell? {
-  @project.cell(try @shown_order.get(spot.row), try @shown_order.get(spot.column))
-}
-
-pub fn spot_of(cell: Cell) -> Spot? {
-  Spot { row: try place_of(cell.task), column: try place_of(cell.source) }
-}
-
-fn place_of(id: Int) -> Size? { @shown_order.find(try @project.index_of(id)) }

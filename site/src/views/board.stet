@@ -6,6 +6,7 @@ import ../rules/project { Cell }
 import ../rules/spots { Spot }
 import ../state/aim
 import ../state/cursor
+import ../state/grid
 import ../state/painting
 import ../state/workspace
 import ./trace { Trace }
@@ -24,12 +25,12 @@ pub view Board() {
     on.pointerup={release_pointer(event)}
     on.pointercancel={painting.cancel_stroke()}
   >
-    if workspace.is_untangled { <Boxes/> }
+    if grid.is_untangled { <Boxes/> }
     if cursor.spot is some(spot) { <Crosshair spot={spot}/> }
     <Trace/>
     <Diagonal/>
     // Marks are sorted by id, since an element that's moved in the document doesn't slide.
-    for mark in workspace.shown_marks.sorted_by(it => (it.cell.task, it.cell.source)) {
+    for mark in grid.shown_marks.sorted_by(it => (it.cell.task, it.cell.source)) {
       <Dot mark={mark}/>
     }
     if painting.stroke is some(stroke) { <WetPaint cells={stroke.cells}/> }
@@ -53,7 +54,7 @@ fn press(event: KeyEvent) {
 
 fn press_pointer(event: PointerEvent) {
   if event.button != 0 { return }
-  cursor.point_at(workspace.cell_at(spot_under(event)))
+  cursor.point_at(grid.cell_at(spot_under(event)))
   aim.note_landing(event)
   if not aim.is_stray(event) { painting.begin_stroke(event.id, spot_under(event)) }
 }
@@ -61,7 +62,7 @@ fn press_pointer(event: PointerEvent) {
 fn move_pointer(event: PointerEvent) {
   // A finger paints only where it landed, since one that's dragged scrolls.
   if event.touch { return }
-  cursor.point_at(workspace.cell_at(spot_under(event)))
+  cursor.point_at(grid.cell_at(spot_under(event)))
   if not aim.is_dragged(event) { return }
   painting.extend_stroke(event.id, spot_under(event), spot => is_in_sight(event, spot))
 }
@@ -100,7 +101,7 @@ view Crosshair(spot: Spot) {
 
 view WetPaint(cells: [Cell]) {
   for i, cell in cells key i {
-    spot = workspace.spot_of(cell) else continue
+    spot = grid.spot_of(cell) else continue
     if cell.task == cell.source { continue }
     <div class="cell wet" style.--row={spot.row} style.--column={spot.column}>
       if painting.brush is some(strength) { <i class="dot {strength.name}"></i> }
@@ -125,7 +126,7 @@ view Boxes() {
 
 view Diagonal() {
   for index, task in workspace.project.tasks {
-    place = workspace.shown_order.find(index) else continue
+    place = grid.shown_order.find(index) else continue
     own_loop = loop_at(workspace.plan, workspace.plan.order.find(index) else continue)
     <div
       class="cell diagonal"

@@ -3,6 +3,7 @@ import ../rules/names { mention_of }
 import ../rules/outline { loop_at }
 import ../rules/project { Cell }
 import ../state/cursor
+import ../state/grid
 import ../state/workspace
 
 pub view Caption() {
@@ -35,7 +36,7 @@ view AboutTask(id: Int) {
 }
 
 view AboutLink(cell: Cell) {
-  mark = workspace.shown_marks.first_where(it => it.cell == cell)
+  mark = grid.shown_marks.first_where(it => it.cell == cell)
 
   <Mention id={cell.task}/>
   if mark is none { " has no link to " } else { " needs " }

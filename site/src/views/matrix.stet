@@ -5,6 +5,7 @@ import ../rules/names { label_of }
 import ../rules/outline { stages_of }
 import ../state/aim
 import ../state/cursor
+import ../state/grid
 import ../state/panel_tabs
 import ../state/workspace
 import ./board { Board }
@@ -45,7 +46,7 @@ view ColumnNames() {
       <div
         class="column-name"
         class.current={cursor.cell?.source == task.id}
-        style.--place={workspace.shown_order.find(Size(index))}
+        style.--place={grid.shown_order.find(Size(index))}
       >
         <span>{label_of(task)}</span>
       </div>
@@ -60,7 +61,7 @@ view RowNames() {
       <button
         class="plain row-name"
         class.current={cursor.cell?.task == task.id}
-        style.--place={workspace.shown_order.find(Size(index))}
+        style.--place={grid.shown_order.find(Size(index))}
         tabindex="-1"
         aria-label="Rename {label_of(task)}"
         on.click={panel_tabs.start_renaming(task.id)}
@@ -74,7 +75,7 @@ view RowNames() {
 
 view Stages() {
   <div class="stages" aria-hidden="true">
-    for stage in stages_of(workspace.plan) if workspace.is_untangled {
+    for stage in stages_of(workspace.plan) if grid.is_untangled {
       <div class="stage" style.--place={stage.start} style.--span={stage.end - stage.start}>
         "Stage {stage.number}"
       </div>

@@ -1,6 +1,7 @@
 // The controls above the grid.
 import icons { Icon }
 import ../rules/project { Strength }
+import ../state/grid
 import ../state/painting
 import ../state/workspace
 
@@ -25,20 +26,20 @@ view Brushes() {
 }
 
 view OrderSwitch() {
-  live listed = workspace.listed_marks.count(mark => mark.is_backward())
+  live listed = grid.listed_marks.count(mark => mark.is_backward())
 
   <div class="segmented" role="group" aria-label="Order of the grid">
     <button
       id="as-listed"
-      aria-pressed={not workspace.is_untangled}
-      on.click={workspace.show_untangled(false)}
+      aria-pressed={not grid.is_untangled}
+      on.click={grid.show_untangled(false)}
     >
       <Icon name={icons.list}/>"As listed" <small>"{@listed} backward"</small>
     </button>
     <button
       id="untangled"
-      aria-pressed={workspace.is_untangled}
-      on.click={workspace.show_untangled(true)}
+      aria-pressed={grid.is_untangled}
+      on.click={grid.show_untangled(true)}
     >
       <Icon name={icons.wand_sparkles}/>
       "Untangled"

@@ -4,6 +4,7 @@ import ../rules/project { Cell }
 import ../rules/rework { rework }
 import ../rules/spots { Spot }
 import ../state/cursor
+import ../state/grid
 import ../state/workspace
 
 pub view Trace() {
@@ -28,5 +29,5 @@ fn corners(circle: [Int]) -> List<Spot> {
     cells.push(Cell { task: circle[(i + 1) % circle.size], source })
   }
 
-  cells.filter_map(cell => workspace.spot_of(cell))
+  cells.filter_map(cell => grid.spot_of(cell))
 }
