@@ -2,14 +2,14 @@ import widgets/dialog
 import widgets/shortcuts
 import widgets/toasts
 import widgets/tooltips
-import ./views/panel { Panel }
 import ./state/aim
 import ./state/commands
-import ./state/workspace
+import ./state/saved
 import ./views/caption { Caption }
-import ./views/help { Help }
 import ./views/header { Header }
+import ./views/help { Help }
 import ./views/matrix { Matrix }
+import ./views/panel { Panel }
 import ./views/toolbar { Toolbar }
 
 view Page() {
@@ -19,11 +19,11 @@ view Page() {
     class="app"
     on.mount={aim.watch()}
     on.keydown={if @listener.press(event, commands.commands) is some(id) { commands.run(id) }}
-    on.focusin={workspace.end_step()}
+    on.focusin={saved.end_visit()}
   >
     <Header/>
     <main>
-      if workspace.is_unreadable {
+      if saved.is_unreadable {
         <p class="alert warning" role="alert">
           "The project that was saved here can't be read, so this is an example."
         </p>

@@ -3,6 +3,7 @@ import widgets/shortcuts
 import ../rules/project { Strength }
 import ./grid
 import ./painting
+import ./saved
 import ./workspace
 
 pub type Action = brush(Strength?) | switch_order | undo | redo | cancel_stroke | help
@@ -33,8 +34,8 @@ pub fn run(chosen: Action) {
   match chosen {
     :brush(strength) => painting.choose_brush(strength)
     :switch_order => grid.show_untangled(not grid.is_untangled)
-    :undo => workspace.undo()
-    :redo => workspace.redo()
+    :undo => saved.step(:back)
+    :redo => saved.step(:forward)
     :cancel_stroke => {}
     :help => show_help(true)
   }

@@ -1,6 +1,7 @@
 // The bar along the top of the page.
 import icons { Icon }
 import ../state/commands
+import ../state/saved
 import ../state/workspace
 import ./client_brief { ClientBrief }
 import ./project_menu { ProjectMenu }
@@ -24,8 +25,8 @@ pub view Header() {
         class="ghost icon"
         aria-label="Undo"
         data-tip="Undo"
-        disabled={not workspace.can_undo}
-        on.click={workspace.undo()}
+        disabled={not saved.can_undo}
+        on.click={saved.step(:back)}
       >
         <Icon name={icons.undo_2}/>
       </button>
@@ -33,8 +34,8 @@ pub view Header() {
         class="ghost icon"
         aria-label="Redo"
         data-tip="Redo"
-        disabled={not workspace.can_redo}
-        on.click={workspace.redo()}
+        disabled={not saved.can_redo}
+        on.click={saved.step(:forward)}
       >
         <Icon name={icons.redo_2}/>
       </button>

@@ -1,5 +1,6 @@
 // The field for the project's start date.
 import ../rules/calendar { ProjectDate, parse_date }
+import ../state/saved
 import ../state/workspace
 import ./date_input { DateInput, RangeMessage, field_text, is_out_of_range, is_refused_at_once }
 
@@ -14,7 +15,7 @@ pub view StartDateField() {
 
   // What was typed belongs to the project that has gone.
   task start_over {
-    restart on workspace.replacements
+    restart on saved.replacements
 
     @typing = none
     @is_refused = false

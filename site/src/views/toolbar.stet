@@ -36,11 +36,7 @@ view OrderSwitch() {
     >
       <Icon name={icons.list}/>"As listed" <small>"{@listed} backward"</small>
     </button>
-    <button
-      id="untangled"
-      aria-pressed={grid.is_untangled}
-      on.click={grid.show_untangled(true)}
-    >
+    <button id="untangled" aria-pressed={grid.is_untangled} on.click={grid.show_untangled(true)}>
       <Icon name={icons.wand_sparkles}/>
       "Untangled"
       <small>"{workspace.plan.assumptions.size} backward"</small>
