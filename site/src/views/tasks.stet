@@ -4,20 +4,15 @@ import unicode
 import extra/sortable { Sortable }
 import widgets/toasts
 import ../rules/names { label_of, mention_of, unnamed }
-import ../rules/project { Days, Task, max_days, max_tasks }
+import ../rules/project { Days, Project, Task, max_days, max_tasks }
+import ../state/fleeting { fleeting }
 import ../state/panel_tabs
 import ../state/workspace
 
 pub view Tasks() {
-  // The id of the task whose days were typed last, if they weren't valid.
-  var refused: Int? = none
-
-  // After an edit, that id may be another task's.
-  task drop_message {
-    restart on workspace.project
-
-    @refused = none
-  }
+  // The id of the task whose days were typed last, if they weren't valid. After an edit, that id
+  // may be another task's.
+  live refused = fleeting<Int, Project>(workspace.project)
 
   <NewTasks/>
   if workspace.project.size() == 0 { return }
@@ -31,7 +26,13 @@ pub view Tasks() {
     by_handle_only={true}
     on.move={workspace.change(it => it.move_task(value.id, value.before))}
   >
-    view row(task) { <TaskRow task={task} refused={edit @refused}/> }
+    view row(task) {
+      <TaskRow
+        task={task}
+        are_days_refused={@refused.value == task.id}
+        on.type_days={@refused.set(if is_valid(value) { none } else { task.id })}
+      />
+    }
   </Sortable>
   <p class="muted">"This is the “As listed” order. Moving a task changes none of its links."</p>
 }
@@ -70,7 +71,7 @@ view NewTasks() {
   </form>
 }
 
-view TaskRow(task: Task, edit refused: Int?) {
+view TaskRow(task: Task, are_days_refused: Bool, on.type_days: Text) {
   number = (workspace.project.index_of(task.id) else return) + 1
 
   <div class="task">
@@ -83,18 +84,18 @@ view TaskRow(task: Task, edit refused: Int?) {
       value={task.name}
       on.input={workspace.change(it => it.rename_task(task.id, value), field: :name(task.id))}
     />
-    <DaysField task={task} number={number} refused={edit @refused}/>
+    <DaysField task={task} number={number} on.type={on.type_days(value)}/>
     <button class="ghost icon small" aria-label="Remove {label_of(task)}" on.click={remove(task)}>
       <Icon name={icons.trash}/>
     </button>
-    if @refused == task.id {
+    if are_days_refused {
       <p role="alert">"Days must be a whole number from 1 to {max_days}."</p>
     }
   </div>
 }
 
 // Days are stored at Enter or on leaving, since “1000” would otherwise leave 100 behind.
-view DaysField(task: Task, number: Int, edit refused: Int?) {
+view DaysField(task: Task, number: Int, on.type: Text) {
   var typed: Text? = none
 
   fn store() {
@@ -112,7 +113,7 @@ view DaysField(task: Task, number: Int, edit refused: Int?) {
     value={@typed else task.days.map(days => "{days}") else ""}
     on.input={
       @typed = value
-      @refused = if is_valid(value) { none } else { task.id }
+      on.type(value)
     }
     on.change={store()}
     on.blur={store()}
