@@ -11,7 +11,7 @@
   --backward: light-dark(#e0452b, #ff7d63);
   --backward-text: light-dark(#b8301a, #ff9580);
   --agreed: light-dark(#1d7d4d, #5ccb8f);
-  --slide: 700ms cubic-bezier(0.65, 0, 0.25, 1); /* The brush waits as long, in painting.stet. */
+  --slide: 700ms cubic-bezier(0.65, 0, 0.25, 1); /* The brush waits as long, in aim.stet. */
 }
 
 @media (prefers-reduced-motion: reduce) {

@@ -1,13 +1,11 @@
 // The brush, and the stroke that's being made with it. A stroke changes the project only when it
 // ends, so the rows hold still under the pointer, and one that's interrupted leaves nothing behind.
+// Whether a press makes a stroke at all is up to aim.stet.
 import widgets/toasts
 import ../rules/project { Cell, Strength }
 import ../rules/spots { Spot, line }
 import ./grid
 import ./workspace
-
-// This matches --slide in style.css.
-const slide_time = 700ms
 
 pub data Stroke { pointer: Int, last: Spot, cells: List<Cell> }
 
@@ -15,24 +13,9 @@ pub data Stroke { pointer: Int, last: Spot, cells: List<Cell> }
 pub var brush: Strength? = :medium
 pub var stroke: Stroke? = none
 
-// The tasks' ids from top to bottom, and what they were when the rows last came to rest.
-live row_ids = grid.shown_order.map(task => workspace.project.tasks[task].id)
-var resting_ids: List<Int>? = @row_ids
-
-task wait_for_rows {
-  restart on @row_ids
-
-  if @resting_ids == @row_ids { return }
-  @resting_ids = none
-  await sleep(slide_time)
-  @resting_ids = @row_ids
-}
-
 pub fn choose_brush(strength: Strength?) { @brush = strength }
 
 pub fn begin_stroke(pointer: Int, spot: Spot) {
-  // While the rows slide, the cell at a spot isn't the one that was aimed at.
-  if @resting_ids != @row_ids { return }
   cell = grid.cell_at(spot) else return
   @stroke = Stroke { pointer, last: spot, cells: [cell] }
 }

@@ -17,12 +17,12 @@ pub view Board() {
     role="application"
     aria-label="Dependency grid. The arrow keys move, and Space paints."
     tabindex="0"
-    on.keydown={press(event)}
+    on.keydown={handle_key(event)}
     on.blur={cursor.point_at(none)}
     on.pointerleave={if not event.touch { cursor.point_at(none) }}
-    on.pointerdown={press_pointer(event)}
-    on.pointermove={move_pointer(event)}
-    on.pointerup={release_pointer(event)}
+    on.pointerdown={aim.press(event)}
+    on.pointermove={aim.move(event)}
+    on.pointerup={aim.release(event)}
     on.pointercancel={painting.cancel_stroke()}
   >
     if grid.is_untangled { <Boxes/> }
@@ -37,7 +37,7 @@ pub view Board() {
   </div>
 }
 
-fn press(event: KeyEvent) {
+fn handle_key(event: KeyEvent) {
   if event.ctrl or event.meta or event.alt { return }
   match event.key {
     "ArrowUp" => cursor.step(-1, 0)
@@ -50,47 +50,6 @@ fn press(event: KeyEvent) {
 
   event.prevent_default()
   Window.scroll_into_view("cursor")
-}
-
-fn press_pointer(event: PointerEvent) {
-  if event.button != 0 { return }
-  cursor.point_at(grid.cell_at(spot_under(event)))
-  aim.note_landing(event)
-  if not aim.is_stray(event) { painting.begin_stroke(event.id, spot_under(event)) }
-}
-
-fn move_pointer(event: PointerEvent) {
-  // A finger paints only where it landed, since one that's dragged scrolls.
-  if event.touch { return }
-  cursor.point_at(grid.cell_at(spot_under(event)))
-  if not aim.is_dragged(event) { return }
-  painting.extend_stroke(event.id, spot_under(event), spot => is_in_sight(event, spot))
-}
-
-fn release_pointer(event: PointerEvent) {
-  // A busy page may hear of a flick only as a touch that ends far from where it began.
-  if event.touch and aim.is_dragged(event) {
-    aim.note_scroll()
-    painting.cancel_stroke()
-  } else {
-    painting.end_stroke(event.id)
-  }
-}
-
-// Whether the middle of a spot shows, and isn't scrolled away or behind the names.
-fn is_in_sight(event: PointerEvent, spot: Spot) -> Bool {
-  side = event.width / F64(workspace.project.size())
-  x = event.client_x - event.x + (F64(spot.column) + 0.5) * side
-  y = event.client_y - event.y + (F64(spot.row) + 0.5) * side
-  document.element_from_point(x, y)?.closest(".board") is not none
-}
-
-fn spot_under(event: PointerEvent) -> Spot {
-  size = F64(workspace.project.size())
-  Spot {
-    row: (event.y / event.height * size).floor().to_int_clamped(-1000, 1000),
-    column: (event.x / event.width * size).floor().to_int_clamped(-1000, 1000),
-  }
 }
 
 view Crosshair(spot: Spot) {
