@@ -1,5 +1,4 @@
 // The square part of the grid: its boxes, its diagonal and its marks.
-import browser
 import ../rules/marks { Mark }
 import ../rules/outline { loop_at, loops_of }
 import ../rules/project { Cell }
